@@ -1,0 +1,12 @@
+// What the routes' tests share: a simulated server, and its people.
+import server/scenarios { TestClient, anonymous, as_user }
+import ../main
+
+pub fn with_server(scene: fn()) {
+  scenarios.run(main.main, settings: ["MANAGER_NAME=maja", "MANAGER_PASSWORD=maja password"], scene)
+}
+
+pub fn log_in(name: Str) -> TestClient {
+  as_user(name)
+    .with_login(anonymous().post("/login", "name={name}&password={name}+password", :form))
+}

@@ -1,0 +1,52 @@
+// The routes by which the manager says where cards go.
+import error
+import json { Json }
+import server/http { Request, Response, Staff }
+import server/verbs { Verbs }
+import ../call_sign { CallSign }
+import ../destination { Code, Destination, Name, Volume }
+import ../state { database }
+
+pub fn add_routes(edit router: http.Router<Text>) {
+  // One destination may have thousands of exceptions.
+  router.with(http.Options { max_body: 1 << 20 }, group => {
+    group.write("PUT /destinations/:code", save)
+  })
+}
+
+data DestinationBody is Json {
+  name: Name,
+  prefixes: List<CallSign>,
+  exceptions: List<CallSign> = [],
+  expected_cards: Volume,
+}
+
+fn DestinationBody.of(destination: Destination) -> DestinationBody {
+  Destination { name, prefixes, exceptions, expected_cards } = destination
+  DestinationBody { name, prefixes, exceptions, expected_cards }
+}
+
+fn DestinationBody.to_destination(self) -> Destination {
+  Destination {
+    name: @name,
+    prefixes: Set.of(@prefixes).keys().sorted(),
+    exceptions: Set.of(@exceptions).keys().sorted(),
+    expected_cards: @expected_cards,
+  }
+}
+
+fn save(caller: Staff<Text>, request: Request, code: Code, body: DestinationBody) -> Response {
+  destination = body.to_destination()
+  database.write(request, caller, (state, _) => {
+    if state.destinations.has_conflict(code, destination) {
+      fail error.conflict(
+        "Another destination has one of these prefixes or exceptions.",
+        code: "taken",
+      )
+    }
+
+    status: u16 = if state.destinations.has(code) { 200 } else { 201 }
+    state.destinations.put(code, destination)
+    http.json_of(status, DestinationBody.of(destination))
+  })
+}

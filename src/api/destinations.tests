@@ -1,0 +1,42 @@
+import server/scenarios { anonymous }
+import ./club { log_in, with_server }
+
+with scenarios
+
+const germany = `{"name":"Germany","prefixes":["dl","DK","DL"],"expected_cards":900}`
+
+test "the manager saves a destination, with each prefix once and in capitals" {
+  with_server(() => {
+    maja = log_in("maja")
+    expect anonymous().put("/destinations/DARC", germany).status() == 401
+    saved = maja.put("/destinations/DARC", germany)
+    expect saved.status() == 201 and saved.json_at("prefixes") == `["DK","DL"]`
+    expect maja.put("/destinations/DARC", germany).status() == 200
+  })
+}
+
+test "a prefix or an exception leads to one destination" {
+  with_server(() => {
+    maja = log_in("maja")
+    expect maja.put("/destinations/DARC", germany).status() == 201
+    expect maja.put("/destinations/OTHER", germany).text_at("error") == "taken"
+
+    special = `{"name":"Special","prefixes":[],"exceptions":["DL"],"expected_cards":1}`
+    expect maja.put("/destinations/ONE", special).status() == 201
+    expect maja.put("/destinations/TWO", special).text_at("error") == "taken"
+  })
+}
+
+test "a bad field is refused by name" {
+  with_server(() => {
+    maja = log_in("maja")
+    for (good, bad, field) in [
+      ("dl", "d l", "prefixes[0]"),
+      ("900", "-1", "expected_cards"),
+      ("Germany", " ", "name"),
+    ] {
+      reply = maja.put("/destinations/DARC", germany.replace(good, bad))
+      expect reply.status() == 400 and reply.text_at("field") == field
+    }
+  })
+}

@@ -1,0 +1,19 @@
+// The places that cards are mailed to, as the manager describes them.
+import ./call_sign { CallSign }
+
+// A destination's short name, such as "DARC", which is written on its piles and bundles.
+pub type Code = Text
+  where 1 <= it.size <= 32 and it.bytes.all(byte => byte is 'A'..='Z' | '0'..='9' | '-'),
+    "must be 1 to 32 capital letters, digits or hyphens"
+
+pub type Name = Text where not it.is_blank() and it.size <= 200, "must have 1 to 200 bytes of text"
+
+// How many cards are expected, in any period that's the same for all destinations.
+pub type Volume = Int where 0 <= it <= 1_000_000_000
+
+pub data Destination {
+  name: Name,
+  prefixes: List<CallSign>,
+  exceptions: List<CallSign>,  // whole call signs that come here whatever their prefix is
+  expected_cards: Volume,
+}
