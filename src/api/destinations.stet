@@ -1,13 +1,17 @@
 // The routes by which the manager says where cards go.
 import error
 import json { Json }
-import server/http { Request, Response, Staff }
+import server/http { Request, Response, SignedIn, Staff }
 import server/verbs { Verbs }
 import ../call_sign { CallSign }
 import ../destination { Code, Destination, Name, Volume }
 import ../state { database }
+import ./paging { Page, Paging }
 
 pub fn add_routes(edit router: http.Router<Text>) {
+  router.read("GET /destinations", list)
+  router.read("GET /destinations/:code", show)
+
   // One destination may have thousands of exceptions.
   router.with(http.Options { max_body: 1 << 20 }, group => {
     group.write("PUT /destinations/:code", save)
@@ -33,6 +37,23 @@ fn DestinationBody.to_destination(self) -> Destination {
     exceptions: Set.of(@exceptions).keys().sorted(),
     expected_cards: @expected_cards,
   }
+}
+
+data Summary is Json { code: Text, name: Text, expected_cards: Int }
+
+fn list(_: SignedIn<Text>, request: Request, wanted: Paging) -> Page<Summary> {
+  database.read(request, state => {
+    page = state.destinations.all().page(wanted.from, wanted.limit, (code, destination) => {
+      Summary { code, name: destination.name, expected_cards: destination.expected_cards }
+    })
+
+    paging.reply(page)
+  })
+}
+
+// The reply can be edited and sent back to `save`.
+fn show(_: SignedIn<Text>, code: Code) -> DestinationBody {
+  DestinationBody.of(error.found(database.state().destinations.get(code)))
 }
 
 fn save(caller: Staff<Text>, request: Request, code: Code, body: DestinationBody) -> Response {

@@ -40,3 +40,22 @@ test "a bad field is refused by name" {
     }
   })
 }
+
+test "destinations are listed in pages, and one that's read can be saved again" {
+  with_server(() => {
+    maja = log_in("maja")
+    expect maja.put("/destinations/DARC", germany).status() == 201
+    expect maja.put("/destinations/ARI", `{"name":"Italy","prefixes":["I"],"expected_cards":5}`)
+        .status()
+      == 201
+
+    first = maja.get("/destinations?limit=1")
+    expect first.json_at("items") == `[{"code":"ARI","name":"Italy","expected_cards":5}]`
+    second = maja.get("/destinations?from={first.text_at("next")}")
+    expect second.text_at("items.0.code") == "DARC" and second.json_at("next") == "null"
+
+    shown = maja.get("/destinations/DARC")
+    expect maja.put("/destinations/DARC", shown.body).body == shown.body
+    expect maja.get("/destinations/NONE").status() == 404
+  })
+}
