@@ -9,9 +9,7 @@ import server/members
 import server/saved_state
 import ./api/accounts
 import ./api/destinations
-import ./state { database }
-
-const manager_role = 1
+import ./state { database, manager_role }
 
 fn add_routes(edit router: http.Router<Text>) {
   accounts.add_routes(edit router)
@@ -27,7 +25,11 @@ fn main() {
   system.private_file_modes()
   host = settings.host("HOST") else "127.0.0.1"
   port = settings.port("PORT") else 8080
-  http_config = http.Config { max_body: 65_536, staff_role: manager_role, logged_params: ["code"] }
+  http_config = http.Config {
+    max_body: 65_536,
+    staff_role: manager_role,
+    logged_params: ["code", "id"],
+  }
 
   // Check the settings first, since opening the data may upgrade it, and that can't be undone.
   http_config.validate(host)

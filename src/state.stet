@@ -22,6 +22,9 @@ pub State is store.Tables
 
 pub const database = saved_state.Database<State>.new()
 
+// Volunteers have role 0.
+pub const manager_role = 1
+
 // The world has about 200 card bureaus.
 const max_destinations = 500
 

@@ -1,12 +1,24 @@
-// The routes for logging in and out.
-import server/http { Anyone, NoLimit, Request, Response, SignedIn }
+// The routes for the club's members. Nobody joins by themselves, since a stranger could then report
+// cards that they've never seen.
+import json { Json }
+import server/account { Password }
+import server/http { Anyone, NoLimit, Request, Response, SignedIn, Staff }
 import server/members
 import server/verbs { Verbs }
-import ../state { database }
+import ../state { database, manager_role }
+import ./paging { Page, Paging }
 
 pub fn add_routes(edit router: http.Router<Text>) {
   router.write("POST /logout", log_out)
-  router.with(members.slow, group => { group.write("POST /login", log_in) })
+  router.read("GET /members", list)
+  router.write("DELETE /members/:id", remove_volunteer)
+
+  // These hash a password, so they get a longer time limit.
+  router.with(members.slow, group => {
+    group.write("POST /login", log_in)
+    group.write("POST /password", change_password)
+    group.write("POST /members", add_volunteer)
+  })
 }
 
 // server/members limits the attempts itself.
@@ -16,4 +28,49 @@ fn log_in(_: Anyone<NoLimit>, request: Request) -> Response {
 
 fn log_out(caller: SignedIn<Text>, request: Request) -> Response {
   members.log_out(request, caller, database)
+}
+
+data PasswordChange is Json { old_password: Password, new_password: Password }
+
+fn change_password(
+  caller: SignedIn<Text>,
+  request: Request,
+  take body: PasswordChange,
+) -> Response {
+  members.new_password(
+    request,
+    caller,
+    take body.old_password,
+    body.new_password,
+    database,
+    (_, member) => member.to_response(),
+  )
+}
+
+data MemberReply is Json { id: Text, name: Text, is_manager: Bool }
+
+fn MemberReply.of(member: members.Member) -> MemberReply {
+  MemberReply { id: member.id, name: member.name, is_manager: member.role >= manager_role }
+}
+
+fn list(_: Staff<Text>, wanted: Paging) -> Page<MemberReply> {
+  page = database.members().list(wanted.from, wanted.limit)
+  Page { items: page.items.map(MemberReply.of), next: page.next }
+}
+
+data NewVolunteer is Json { name: Text, password: Text }
+
+fn add_volunteer(caller: Staff<Text>, request: Request, new: NewVolunteer) -> Response {
+  hash = members.hash_password(new.password, database)
+  database.write(request, caller, (_, tx) => {
+    member = members.add_account(edit tx, new.name, hash, database)
+    http.json_of(201, MemberReply.of(member.to_member()))
+  })
+}
+
+fn remove_volunteer(caller: Staff<Text>, request: Request, id: Str) -> Response {
+  database.write(request, caller, (_, tx) => {
+    members.remove_account(edit tx, id, members.as_staff(caller), database)
+    http.empty(204)
+  })
 }
