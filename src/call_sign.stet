@@ -13,5 +13,9 @@ pub CallSign is FromText {
   fn read(text: Str) -> CallSign? { CallSign.of(text.upper_ascii()) }
 }
 
+pub fn CallSign.size(self) -> Size { Text(self).size }
+
+pub fn CallSign.starts_with(self, prefix: CallSign) -> Bool { Text(self).starts_with(Text(prefix)) }
+
 expect CallSign.read("s51ab/p") == CallSign("S51AB/P")
 expect CallSign.read(each("", "S5 1AB", "S5Č")) is none

@@ -3,6 +3,7 @@
 import server/saved_state { Tx }
 import server/store
 import ./destination { Destination }
+import ./directory { Entry }
 
 pub data DestinationIndexes { prefix: store.Index<Text>, exception: store.Index<Text> }
 
@@ -27,17 +28,40 @@ pub const manager_role = 1
 
 // The world has about 200 card bureaus.
 const max_destinations = 500
+const max_entries = 20_000
+
+// Every destination's prefixes and exceptions.
+pub fn State.directory(self) -> List<Entry> {
+  var entries = List<Entry>()
+  for (destination, row) in @destinations.all().to_list() {
+    for sign in row.prefixes { entries.push(Entry { kind: :prefix, sign, destination }) }
+    for sign in row.exceptions { entries.push(Entry { kind: :exception, sign, destination }) }
+  }
+
+  entries
+}
+
+fn State.entry_count(self) -> Int {
+  @destinations.all_by(it => it.prefix).count() + @destinations.all_by(it => it.exception).count()
+}
 
 pub State is saved_state.Stored {
   keeps_members = true
 
-  fn rules(_before: State, after: State, edit tx: Tx) {
+  fn rules(before: State, after: State, edit tx: Tx) {
     State { destinations } = after
 
     tx.guard_rule(
       "destinations are limited",
       destinations.size() <= max_destinations,
       message: "There can be at most 500 destinations.",
+    )
+
+    has_same_destinations = destinations.all_changes(before.destinations, (_, _, _) => false)
+    tx.guard_rule(
+      "prefixes and exceptions are limited",
+      has_same_destinations or after.entry_count() <= max_entries,
+      message: "There can be at most 20,000 prefixes and exceptions.",
     )
   }
 }

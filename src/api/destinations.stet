@@ -5,12 +5,14 @@ import server/http { Request, Response, SignedIn, Staff }
 import server/verbs { Verbs }
 import ../call_sign { CallSign }
 import ../destination { Code, Destination, Name, Volume }
+import ../directory
 import ../state { database }
 import ./paging { Page, Paging }
 
 pub fn add_routes(edit router: http.Router<Text>) {
   router.read("GET /destinations", list)
   router.read("GET /destinations/:code", show)
+  router.read("GET /lookup", look_up)
 
   // One destination may have thousands of exceptions.
   router.with(http.Options { max_body: 1 << 20 }, group => {
@@ -69,5 +71,15 @@ fn save(caller: Staff<Text>, request: Request, code: Code, body: DestinationBody
     status: u16 = if state.destinations.has(code) { 200 } else { 201 }
     state.destinations.put(code, destination)
     http.json_of(status, DestinationBody.of(destination))
+  })
+}
+
+data Lookup is http.Query { call: CallSign }
+data LookupReply is Json { destination: Text, by: directory.Kind, matched: CallSign }
+
+fn look_up(_: SignedIn<Text>, request: Request, wanted: Lookup) -> LookupReply {
+  database.read(request, state => {
+    entry = error.found(directory.look_up(state.directory(), wanted.call))
+    LookupReply { destination: entry.destination, by: entry.kind, matched: entry.sign }
   })
 }

@@ -59,3 +59,18 @@ test "destinations are listed in pages, and one that's read can be saved again" 
     expect maja.get("/destinations/NONE").status() == 404
   })
 }
+
+test "a lookup says where a call sign goes, and why" {
+  with_server(() => {
+    maja = log_in("maja")
+    italy = `{"name":"Italy","prefixes":["I"],"exceptions":["DL0IT"],"expected_cards":5}`
+    expect maja.put("/destinations/DARC", germany).status() == 201
+    expect maja.put("/destinations/ARI", italy).status() == 201
+    expect maja.get("/lookup?call=dl/s51ab").body
+      == `{"destination":"DARC","by":"prefix","matched":"DL"}`
+    expect maja.get("/lookup?call=dl0it").body
+      == `{"destination":"ARI","by":"exception","matched":"DL0IT"}`
+    expect maja.get("/lookup?call=F5AB").status() == 404
+    expect maja.get("/lookup?call=F5-AB").status() == 400
+  })
+}
