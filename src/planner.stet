@@ -1,0 +1,110 @@
+// Plans the sorting of one box so that its cards are picked up as seldom as possible.
+//
+// Sorting goes in passes. A pass splits each of its boxes on the same table. Some of the piles have
+// one destination, and are finished. The others are mixed, and are the next pass's boxes. Each box
+// has to leave at least one mixed pile, which takes the cards that nobody expected.
+//
+// A busier destination should never finish later than a quieter one. So all that's left to choose
+// is how many finish in each pass, and dynamic programming finds the best choice. (Huffman's method
+// would be quicker, but can't keep that mixed pile in every split.)
+
+pub type TableSize = Int where 2 <= it <= 1_000
+
+// A first pass. The first `finished` destinations each have the pile at their own position, and
+// the other piles are mixed.
+pub data Plan {
+  pile_count: Size,
+  finished: Size,
+  places: List<Size>,  // each destination's pile
+}
+
+// `volumes` has each destination's expected cards, busiest first. None may be 0, or it would cost
+// nothing to put that one off forever.
+pub fn plan(volumes: [Int], table_size: TableSize) -> Plan {
+  require volumes.all(volume => volume > 0)
+  claim result.finished < result.pile_count <= table_size
+  claim result.finished <= result.places.size and result.places.size == volumes.size
+  claim every at, pile in result.places {
+    if at < result.finished { pile == at } else { result.finished <= pile < result.pile_count }
+  }
+
+  costs = Costs(volumes, table_size)
+  finished = costs.best_pass(0, 1).finished
+  pile_count = min(volumes.size + 1, table_size)
+  shared_piles = costs.trace_back(finished, pile_count)
+  Plan { pile_count, finished, places: List.filled_by(finished, at => at) + shared_piles }
+}
+
+// `handling` counts the cards that are picked up in this pass and all later ones.
+data Pass { finished: Size, handling: Int }
+
+type Costs {
+  table_size: TableSize,
+  cards_left: List<Int>,      // by how many destinations are done
+  handling: List<List<Int>>,  // by that, and then by the number of boxes, if one pass isn't enough
+}
+
+fn Costs.new(volumes: [Int], table_size: TableSize) -> Costs {
+  claim result.table_size == table_size and result.cards_left.size == volumes.size + 1
+
+  var costs = Costs {
+    table_size,
+    cards_left: List.filled_by(volumes.size + 1, done => volumes[done..].sum()),
+    handling: List.filled_by(volumes.size, done => List.filled(volumes.size - done, 0)),
+  }
+
+  for done in reverse 0..volumes.size {
+    for boxes in reverse 1..volumes.size - done {
+      costs.handling[done][boxes] = costs.best_pass(done, boxes).handling
+    }
+  }
+
+  costs
+}
+
+fn Costs.destinations_left(self, done: Int) -> Int { @cards_left.size - 1 - done }
+
+// The most destinations that one pass over these boxes can finish.
+fn Costs.room(self, boxes: Int) -> Int { boxes * (@table_size - 1) }
+
+fn Costs.least_handling(self, done: Int, boxes: Int) -> Int {
+  if @destinations_left(done) <= @room(boxes) { @cards_left[done] } else { @handling[done][boxes] }
+}
+
+// Of passes that are equally good, returns the one that finishes the most.
+fn Costs.best_pass(self, done: Size, boxes: Size) -> Pass {
+  claim result.finished <= @room(boxes) and result.finished <= @destinations_left(done)
+
+  (left, room) = (@destinations_left(done), @room(boxes))
+  if left <= room { return Pass { finished: left, handling: @cards_left[done] } }
+
+  var best = Pass { finished: 0, handling: Int.max_value() }
+  for finished in 0..=room {
+    mixed = boxes * @table_size - finished
+    handling = @cards_left[done] + @least_handling(done + finished, mixed)
+    if handling <= best.handling { best = Pass { finished, handling } }
+  }
+
+  best
+}
+
+// Plays out the passes after the first. For each destination that finishes in those, returns the
+// first pass's pile that it comes from.
+fn Costs.trace_back(self, finished: Size, pile_count: Size) -> List<Size> {
+  require @destinations_left(finished) >= 0
+  claim result.size == @destinations_left(finished)
+  claim every pile in result { finished <= pile < pile_count }
+
+  var places = List<Size>()
+  var boxes: List<Size> = List.filled_by(pile_count - finished, at => finished + at)
+  while places.size < @destinations_left(finished) {
+    pass = @best_pass(finished + places.size, boxes.size)
+
+    // The piles are dealt to the boxes in turn, mixed ones first, so that each box gets one.
+    var piles = List.filled_by(boxes.size * @table_size, at => boxes[at % boxes.size])
+    places.append(piles.split_off(piles.size - pass.finished))
+    boxes = piles
+  }
+
+  places
+}
