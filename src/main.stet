@@ -8,12 +8,14 @@ import server/http
 import server/members
 import server/saved_state
 import ./api/accounts
+import ./api/boxes
 import ./api/destinations
 import ./state { database, manager_role }
 
 fn add_routes(edit router: http.Router<Text>) {
   accounts.add_routes(edit router)
   destinations.add_routes(edit router)
+  boxes.add_routes(edit router)
   router.health("/healthz", () => true)
 }
 
@@ -28,7 +30,7 @@ fn main() {
   http_config = http.Config {
     max_body: 65_536,
     staff_role: manager_role,
-    logged_params: ["code", "id"],
+    logged_params: ["code", "id", "number"],
   }
 
   // Check the settings first, since opening the data may upgrade it, and that can't be undone.

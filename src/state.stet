@@ -2,6 +2,7 @@
 // whose members may see all of it.
 import server/saved_state { Tx }
 import server/store
+import ./card_box { BoxNumber, CardBox }
 import ./destination { Destination }
 import ./directory { Entry }
 
@@ -14,9 +15,16 @@ pub DestinationIndexes is store.Indexes<Text, Destination> {
   }
 }
 
+pub data BoxIndexes { status: store.Index<Text> }
+
+pub BoxIndexes is store.Indexes<BoxNumber, CardBox> {
+  fn add_keys(edit self, _number: BoxNumber, box: CardBox) { @status.add(box.status.name) }
+}
+
 pub type State {
   pub destinations: store.Table<Text, Destination, store.InMemory, DestinationIndexes> =
     store.Table(),
+  pub boxes: store.Table<BoxNumber, CardBox, store.InMemory, BoxIndexes> = store.Table(),
 }
 
 pub State is store.Tables
@@ -49,7 +57,7 @@ pub State is saved_state.Stored {
   keeps_members = true
 
   fn rules(before: State, after: State, edit tx: Tx) {
-    State { destinations } = after
+    State { destinations, boxes: _ } = after
 
     tx.guard_rule(
       "destinations are limited",

@@ -20,3 +20,9 @@ pub fn add_volunteer(manager: TestClient, name: Str) -> TestClient {
   expect manager.post("/members", new_member_body(name)).status() == 201
   log_in(name)
 }
+
+// Returns the new box's number.
+pub fn receive(manager: TestClient, cards: Int) -> Int {
+  manager.post("/boxes", json.object().put("label", "March").put("cards", cards).finish())
+    .int_at("number")
+}

@@ -1,0 +1,17 @@
+// A box of cards, which is one sorting job.
+import ./stamp { Stamp }
+
+// Boxes are numbered from 1, since people have to write the number on the box.
+pub type BoxNumber = Int
+
+// 100,000 cards weigh about 300 kg.
+pub type CardCount = Int where 0 <= it <= 100_000
+
+pub type Status = waiting | claimed
+
+pub data CardBox {
+  label: Text,
+  cards: CardCount,
+  status: Status,
+  changed: Stamp,  // who gave it that status
+}
