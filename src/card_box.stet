@@ -15,3 +15,8 @@ pub data CardBox {
   status: Status,
   changed: Stamp,  // who gave it that status
 }
+
+// The id of the member who is sorting it.
+pub fn CardBox.holder(self) -> Text? {
+  if @status is :claimed { @changed.member_id } else { none }
+}

@@ -17,3 +17,6 @@ pub data Destination {
   exceptions: List<CallSign>,  // whole call signs that come here whatever their prefix is
   expected_cards: Volume,
 }
+
+// The manager retires a destination by taking away all that leads to it.
+pub fn Destination.is_in_use(self) -> Bool { not (@prefixes.is_empty() and @exceptions.is_empty()) }

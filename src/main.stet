@@ -9,6 +9,7 @@ import server/members
 import server/saved_state
 import ./api/accounts
 import ./api/boxes
+import ./api/claims
 import ./api/destinations
 import ./state { database, manager_role }
 
@@ -16,6 +17,7 @@ fn add_routes(edit router: http.Router<Text>) {
   accounts.add_routes(edit router)
   destinations.add_routes(edit router)
   boxes.add_routes(edit router)
+  claims.add_routes(edit router)
   router.health("/healthz", () => true)
 }
 

@@ -1,8 +1,14 @@
 // How boxes enter the queue and move through it.
 import error
-import ./card_box { BoxNumber, CardBox, CardCount }
+import ./card_box { BoxNumber, CardBox, CardCount, Status }
+import ./destination { Volume }
+import ./planner { TableSize }
+import ./scheme { Scheme }
 import ./stamp { Stamp }
 import ./state { State }
+
+// Each claim stores a scheme, which may be large.
+const max_claims_per_member = 20
 
 pub fn find(state: State, number: BoxNumber) -> CardBox { error.found(state.boxes.get(number)) }
 
@@ -14,4 +20,58 @@ pub fn add(edit state: State, take box: CardBox) -> BoxNumber {
 
 pub fn receive(edit state: State, label: Str, cards: CardCount, by: Stamp) -> BoxNumber {
   add(edit state, CardBox { label, cards, status: :waiting, changed: by })
+}
+
+fn find_with_status(state: State, number: BoxNumber, status: Status) -> CardBox {
+  box = find(state, number)
+  if box.status != status {
+    fail error.conflict("The box is {box.status}.", code: "not_{status}")
+  }
+
+  box
+}
+
+fn set_status(edit state: State, number: BoxNumber, status: Status, by: Stamp) {
+  state.boxes.put(number, CardBox { ..find(state, number), status, changed: by })
+}
+
+pub fn claim_box(edit state: State, number: BoxNumber, table_size: TableSize, by: Stamp) {
+  claim if succeeds {
+    state.schemes.row(number) is some(saved) and saved.piles.size <= table_size
+  }
+
+  _ = find_with_status(state, number, :waiting)
+  if state.boxes.count_by(it => it.holder, by.member_id) >= max_claims_per_member {
+    fail error.conflict("Report or release one of your boxes first.", code: "too_many_claims")
+  }
+
+  state.schemes.put(number, Scheme(state.directory(), expected_cards(state), table_size))
+  set_status(edit state, number, :claimed, by)
+}
+
+fn expected_cards(state: State) -> Map<Text, Volume> {
+  var expected = Map<Text, Volume>()
+  for (code, destination) in state.destinations.all().to_list() {
+    if destination.is_in_use() { expected[code] = destination.expected_cards }
+  }
+
+  expected
+}
+
+pub fn scheme_of(state: State, number: BoxNumber) -> Scheme {
+  _ = find_with_status(state, number, :claimed)
+  state.schemes.get(number) else panic("a claimed box has a scheme")
+}
+
+pub fn release(edit state: State, number: BoxNumber, by: Stamp, is_manager: Bool) {
+  box = find_with_status(state, number, :claimed)
+  if not is_manager { check_holder(box, by) }
+  state.schemes.remove(number)
+  set_status(edit state, number, :waiting, by)
+}
+
+fn check_holder(box: CardBox, by: Stamp) {
+  if box.holder() != by.member_id {
+    fail error.forbidden("Someone else has claimed the box.", code: "not_yours")
+  }
 }

@@ -1,4 +1,5 @@
 // The piles on one volunteer's table, and which call signs go on each.
+import server/store
 import ./call_sign { CallSign }
 import ./destination { Volume }
 import ./directory { Entry }
@@ -19,6 +20,8 @@ pub fn Pile.has(self, destination: Text) -> Bool {
 pub type Scheme { pub readonly entries: List<Entry>, pub readonly piles: List<Pile> }
   // The last pile also takes every card that wasn't expected, so it's never mailed.
   claim @piles.last() is some(:mixed(_))
+
+pub Scheme is store.Row
 
 // `expected` has the volume of each destination that may be in the box.
 pub fn Scheme.new(

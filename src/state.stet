@@ -5,6 +5,7 @@ import server/store
 import ./card_box { BoxNumber, CardBox }
 import ./destination { Destination }
 import ./directory { Entry }
+import ./scheme { Scheme }
 
 pub data DestinationIndexes { prefix: store.Index<Text>, exception: store.Index<Text> }
 
@@ -15,16 +16,20 @@ pub DestinationIndexes is store.Indexes<Text, Destination> {
   }
 }
 
-pub data BoxIndexes { status: store.Index<Text> }
+pub data BoxIndexes { status: store.Index<Text>, holder: store.Index<Text> }
 
 pub BoxIndexes is store.Indexes<BoxNumber, CardBox> {
-  fn add_keys(edit self, _number: BoxNumber, box: CardBox) { @status.add(box.status.name) }
+  fn add_keys(edit self, _number: BoxNumber, box: CardBox) {
+    @status.add(box.status.name)
+    if box.holder() is some(member_id) { @holder.add(member_id) }
+  }
 }
 
 pub type State {
   pub destinations: store.Table<Text, Destination, store.InMemory, DestinationIndexes> =
     store.Table(),
   pub boxes: store.Table<BoxNumber, CardBox, store.InMemory, BoxIndexes> = store.Table(),
+  pub schemes: store.Table<BoxNumber, Scheme> = store.Table(),  // of the claimed boxes
 }
 
 pub State is store.Tables
@@ -57,7 +62,23 @@ pub State is saved_state.Stored {
   keeps_members = true
 
   fn rules(before: State, after: State, edit tx: Tx) {
-    State { destinations, boxes: _ } = after
+    State { destinations, boxes, schemes } = after
+
+    only_holder = boxes.all_changes(before.boxes, (_, was, now) => {
+      holder = was?.holder() else return true
+      holder == tx.user_id or (tx.role >= manager_role and now?.status == :waiting)
+    })
+
+    tx.guard_rule(
+      "only its holder changes a claimed box, though a manager may free it",
+      only_holder,
+    )
+
+    has_schemes = boxes.all_changes(before.boxes, (number, _, now) => {
+      schemes.has(number) == (now?.status == :claimed)
+    })
+
+    tx.guard_rule("a box has a scheme while it's claimed", has_schemes)
 
     tx.guard_rule(
       "destinations are limited",

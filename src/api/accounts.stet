@@ -5,6 +5,8 @@ import server/account { Password }
 import server/http { Anyone, NoLimit, Request, Response, SignedIn, Staff }
 import server/members
 import server/verbs { Verbs }
+import ../queue
+import ../stamp { Stamp }
 import ../state { database, manager_role }
 import ./paging { Page, Paging }
 
@@ -69,7 +71,11 @@ fn add_volunteer(caller: Staff<Text>, request: Request, new: NewVolunteer) -> Re
 }
 
 fn remove_volunteer(caller: Staff<Text>, request: Request, id: Str) -> Response {
-  database.write(request, caller, (_, tx) => {
+  database.write(request, caller, (state, tx) => {
+    for number in state.boxes.all_with_key(it => it.holder, id).keys() {
+      queue.release(edit state, number, Stamp.of(tx), is_manager: true)
+    }
+
     members.remove_account(edit tx, id, members.as_staff(caller), database)
     http.empty(204)
   })

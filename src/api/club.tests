@@ -1,6 +1,6 @@
 // What the routes' tests share: a simulated server, and its people.
 import json
-import server/scenarios { TestClient, anonymous, as_user }
+import server/scenarios { Reply, TestClient, anonymous, as_user }
 import ../main
 
 pub fn with_server(scene: fn()) {
@@ -25,4 +25,29 @@ pub fn add_volunteer(manager: TestClient, name: Str) -> TestClient {
 pub fn receive(manager: TestClient, cards: Int) -> Int {
   manager.post("/boxes", json.object().put("label", "March").put("cards", cards).finish())
     .int_at("number")
+}
+
+pub fn save_destination(manager: TestClient, code: Str, prefixes: List<Text>, expected_cards: Int) {
+  body =
+    json.object().put("name", code).put("prefixes", prefixes).put("expected_cards", expected_cards)
+  expect manager.put("/destinations/{code}", body.finish()).status() is 200 | 201
+}
+
+pub data People { maja: TestClient, ana: TestClient, bor: TestClient }
+
+// Runs a scene with a manager, two volunteers, four destinations, and 1,000 cards in box 1.
+pub fn with_club(scene: fn(People)) {
+  with_server(() => {
+    maja = log_in("maja")
+    save_destination(maja, "DARC", ["DK", "DL"], 900)
+    save_destination(maja, "ARI", ["I"], 300)
+    save_destination(maja, "REF", ["F"], 50)
+    save_destination(maja, "SARDINIA", ["IS"], 5)
+    expect receive(maja, 1_000) == 1
+    scene(People { maja, ana: add_volunteer(maja, "ana"), bor: add_volunteer(maja, "bor") })
+  })
+}
+
+pub fn claim_box(member: TestClient, number: Int, piles: Int) -> Reply {
+  member.post("/boxes/{number}/claim", json.object().put("piles", piles).finish())
 }

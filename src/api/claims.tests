@@ -1,0 +1,62 @@
+import tasks
+import server/scenarios { power_loss, start }
+import ./club { People, with_club }
+
+with scenarios
+
+test "a claim's scheme fits the table, and outlasts the manager's edits and a power cut" {
+  with_club((People { maja, ana, .. }) => {
+    expect club.claim_box(ana, 1, piles: 1).status() == 400
+    claimed = club.claim_box(ana, 1, piles: 3)
+    expect claimed.int_at("piles.size") == 3
+    expect claimed.json_at("piles.0.destinations") == `["DARC"]`
+    expect claimed.json_at("piles.1.is_finished") == "true"
+    expect claimed.json_at("piles.2.destinations") == `["REF","SARDINIA"]`
+
+    club.save_destination(maja, "DARC", [], 900)
+    power_loss()
+    start([])
+    expect ana.get("/boxes/1/scheme").body == claimed.body
+
+    // A new scheme has no pile for the retired destination.
+    expect ana.delete("/boxes/1/claim").status() == 204
+    expect club.claim_box(ana, 1, piles: 3).json_at("piles.0.destinations") == `["ARI"]`
+  })
+}
+
+test "of two volunteers who claim a box at once, one gets it" {
+  with_club((People { ana, bor, .. }) => {
+    rivals = [ana, bor]
+    replies =
+      simulate(only: [], () => tasks.map_index(2, i => club.claim_box(rivals[i], 1, piles: 2 + i)))
+    expect replies.map(reply => reply.status()).sorted() == [201, 409]
+
+    winner = if replies[0].status() == 201 { 0 } else { 1 }
+    expect ana.get("/boxes/1").text_at("changed.name") == rivals[winner].name
+    expect ana.get("/boxes/1/scheme").body == replies[winner].body
+  })
+}
+
+test "a box is released by its holder or a manager, and nobody else" {
+  with_club((People { maja, ana, bor }) => {
+    expect club.claim_box(ana, 1, piles: 3).status() == 201
+    expect bor.delete("/boxes/1/claim").text_at("error") == "not_yours"
+    expect maja.delete("/boxes/1/claim").status() == 204
+    expect ana.get("/boxes/1/scheme").text_at("error") == "not_claimed"
+    expect club.claim_box(bor, 1, piles: 3).status() == 201
+  })
+}
+
+test "a volunteer holds up to 20 boxes, which return to the queue if they're removed" {
+  with_club((People { maja, ana, .. }) => {
+    for _ in 0..20 {
+      expect club.claim_box(ana, club.receive(maja, 5), piles: 2).status() == 201
+    }
+
+    expect club.claim_box(ana, 1, piles: 2).text_at("error") == "too_many_claims"
+
+    id = maja.get("/boxes/2").text_at("changed.member_id")
+    expect maja.delete("/members/{id}").status() == 204
+    expect maja.get("/boxes?status=waiting").int_at("items.size") == 21
+  })
+}
