@@ -15,6 +15,13 @@ pub fn Pile.has(self, destination: Text) -> Bool {
   }
 }
 
+pub fn Pile.destinations(self) -> List<Text> {
+  match self {
+    :finished(only) => [only]
+    :mixed(several) => several
+  }
+}
+
 // It has its own copy of the directory, so that the manager's edits can't change the meaning of a
 // pile that's half laid.
 pub type Scheme { pub readonly entries: List<Entry>, pub readonly piles: List<Pile> }

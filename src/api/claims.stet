@@ -2,10 +2,12 @@
 import json { Json }
 import server/http { Request, Response, SignedIn }
 import server/verbs { Verbs }
+import ../call_sign { CallSign }
 import ../card_box { BoxNumber }
+import ../labels
 import ../planner { TableSize }
 import ../queue
-import ../scheme { Pile, Scheme }
+import ../scheme { Scheme }
 import ../stamp { Stamp }
 import ../state { database, manager_role }
 
@@ -13,15 +15,16 @@ pub fn add_routes(edit router: http.Router<Text>) {
   router.write("POST /boxes/:number/claim", claim_box)
   router.write("DELETE /boxes/:number/claim", release)
   router.read("GET /boxes/:number/scheme", show_scheme)
+  router.read("GET /boxes/:number/lookup", look_up)
 }
 
-data PileReply is Json { pile: Int, is_finished: Bool, destinations: List<Text> }
-
-fn PileReply.of(at: Size, pile: Pile) -> PileReply {
-  match pile {
-    :finished(only) => PileReply { pile: at + 1, is_finished: true, destinations: [only] }
-    :mixed(destinations) => PileReply { pile: at + 1, is_finished: false, destinations }
-  }
+data PileReply is Json {
+  pile: Int,
+  is_finished: Bool,
+  destinations: List<Text>,
+  prefixes: List<CallSign>,
+  exceptions: List<CallSign>,
+  takes_all_others: Bool,
 }
 
 data SchemeReply is Json { piles: List<PileReply> }
@@ -29,7 +32,17 @@ data SchemeReply is Json { piles: List<PileReply> }
 fn SchemeReply.of(scheme: Scheme) -> SchemeReply {
   claim result.piles.size == scheme.piles.size
 
-  SchemeReply { piles: List.filled_by(scheme.piles.size, at => PileReply.of(at, scheme.piles[at])) }
+  pile_labels = labels.for_scheme(scheme)
+  piles = List.filled_by(scheme.piles.size, at => PileReply {
+    pile: at + 1,
+    is_finished: scheme.piles[at] is :finished(_),
+    destinations: scheme.piles[at].destinations(),
+    prefixes: pile_labels[at].prefixes,
+    exceptions: pile_labels[at].exceptions,
+    takes_all_others: at == scheme.piles.size - 1,
+  })
+
+  SchemeReply { piles }
 }
 
 data Claim is Json { piles: TableSize }
@@ -50,4 +63,13 @@ fn release(caller: SignedIn<Text>, request: Request, number: BoxNumber) -> Respo
 
 fn show_scheme(_: SignedIn<Text>, request: Request, number: BoxNumber) -> SchemeReply {
   database.read(request, state => SchemeReply.of(queue.scheme_of(state, number)))
+}
+
+data Lookup is http.Query { call: CallSign }
+data LookupReply is Json { pile: Int }
+
+fn look_up(_: SignedIn<Text>, request: Request, number: BoxNumber, wanted: Lookup) -> LookupReply {
+  database.read(request, state => {
+    LookupReply { pile: queue.scheme_of(state, number).pile_for(wanted.call) + 1 }
+  })
 }

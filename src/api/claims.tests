@@ -60,3 +60,17 @@ test "a volunteer holds up to 20 boxes, which return to the queue if they're rem
     expect maja.get("/boxes?status=waiting").int_at("items.size") == 21
   })
 }
+
+test "a scheme has labels, and says where any one card goes" {
+  with_club((People { maja, ana, .. }) => {
+    claimed = club.claim_box(ana, 1, piles: 3)
+    expect claimed.json_at("piles.0.prefixes") == `["DK","DL"]`
+    expect claimed.json_at("piles.1.takes_all_others") == "false"
+    expect claimed.json_at("piles.2.takes_all_others") == "true"
+
+    club.save_destination(maja, "ARI", ["I", "DL1"], 300)
+    for (call, pile) in [("dl1ab", 1), ("IK2AB", 2), ("IS0AB", 3), ("ZZ9ZZ", 3)] {
+      expect ana.get("/boxes/1/lookup?call={call}").int_at("pile") == pile
+    }
+  })
+}
