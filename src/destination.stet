@@ -1,4 +1,5 @@
 // The places that cards are mailed to, as the manager describes them.
+import ./bundle { Weights }
 import ./call_sign { CallSign }
 
 // A destination's short name, such as "DARC", which is written on its piles and bundles.
@@ -16,6 +17,7 @@ pub data Destination {
   prefixes: List<CallSign>,
   exceptions: List<CallSign>,  // whole call signs that come here whatever their prefix is
   expected_cards: Volume,
+  weights: Weights,
 }
 
 // The manager retires a destination by taking away all that leads to it.

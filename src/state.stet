@@ -2,6 +2,7 @@
 // whose members may see all of it.
 import server/saved_state { Tx }
 import server/store
+import ./bundle { Bundle, BundleNumber }
 import ./card_box { BoxNumber, CardBox }
 import ./destination { Destination }
 import ./directory { Entry }
@@ -25,11 +26,24 @@ pub BoxIndexes is store.Indexes<BoxNumber, CardBox> {
   }
 }
 
+pub data BundleIndexes {
+  status: store.Index<Text>,
+  destination: store.Index<(Text, Text)>,  // with the status
+}
+
+pub BundleIndexes is store.Indexes<BundleNumber, Bundle> {
+  fn add_keys(edit self, _number: BundleNumber, bundle: Bundle) {
+    @status.add(bundle.status().name)
+    @destination.add((bundle.destination, bundle.status().name))
+  }
+}
+
 pub type State {
   pub destinations: store.Table<Text, Destination, store.InMemory, DestinationIndexes> =
     store.Table(),
   pub boxes: store.Table<BoxNumber, CardBox, store.InMemory, BoxIndexes> = store.Table(),
   pub schemes: store.Table<BoxNumber, Scheme> = store.Table(),  // of the claimed boxes
+  pub bundles: store.Table<BundleNumber, Bundle, store.InMemory, BundleIndexes> = store.Table(),
 }
 
 pub State is store.Tables
@@ -62,7 +76,7 @@ pub State is saved_state.Stored {
   keeps_members = true
 
   fn rules(before: State, after: State, edit tx: Tx) {
-    State { destinations, boxes, schemes } = after
+    State { destinations, boxes, schemes, bundles: _ } = after
 
     only_holder = boxes.all_changes(before.boxes, (_, was, now) => {
       holder = was?.holder() else return true

@@ -3,9 +3,11 @@ import error
 import json { Json }
 import server/http { Request, Response, SignedIn, Staff }
 import server/verbs { Verbs }
+import ../bundle { CardMilligrams, MailingGrams, Weights, usual_weights }
 import ../call_sign { CallSign }
 import ../destination { Code, Destination, Name, Volume }
 import ../directory
+import ../outgoing
 import ../state { database }
 import ./paging { Page, Paging }
 
@@ -25,11 +27,14 @@ data DestinationBody is Json {
   prefixes: List<CallSign>,
   exceptions: List<CallSign> = [],
   expected_cards: Volume,
+  mailing_grams: MailingGrams = usual_weights.mailing_grams,
+  card_milligrams: CardMilligrams = usual_weights.card_milligrams,
 }
 
 fn DestinationBody.of(destination: Destination) -> DestinationBody {
-  Destination { name, prefixes, exceptions, expected_cards } = destination
-  DestinationBody { name, prefixes, exceptions, expected_cards }
+  Destination { name, prefixes, exceptions, expected_cards, weights } = destination
+  Weights { mailing_grams, card_milligrams } = weights
+  DestinationBody { name, prefixes, exceptions, expected_cards, mailing_grams, card_milligrams }
 }
 
 fn DestinationBody.to_destination(self) -> Destination {
@@ -38,6 +43,7 @@ fn DestinationBody.to_destination(self) -> Destination {
     prefixes: Set.of(@prefixes).keys().sorted(),
     exceptions: Set.of(@exceptions).keys().sorted(),
     expected_cards: @expected_cards,
+    weights: Weights { mailing_grams: @mailing_grams, card_milligrams: @card_milligrams },
   }
 }
 
@@ -70,6 +76,7 @@ fn save(caller: Staff<Text>, request: Request, code: Code, body: DestinationBody
 
     status: u16 = if state.destinations.has(code) { 200 } else { 201 }
     state.destinations.put(code, destination)
+    outgoing.reweigh(edit state, code, destination.weights)
     http.json_of(status, DestinationBody.of(destination))
   })
 }

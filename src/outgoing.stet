@@ -1,0 +1,54 @@
+// How finished piles become bundles.
+import ./bundle { Bundle, BundleNumber, Status, Weights }
+import ./card_box { CardCount }
+import ./state { State }
+
+// The part of a pile that went into one bundle.
+pub data Share { bundle: BundleNumber, cards: CardCount, closes_it: Bool }
+
+// Adds a pile to its destination's oldest open bundle, and what doesn't fit to further ones.
+pub fn add_pile(edit state: State, destination: Str, cards: CardCount) -> List<Share> {
+  claim result.sum(share => share.cards) == cards
+  claim state.bundles.sum_change(old state.bundles, bundle => bundle.cards) == cards
+
+  var shares = List<Share>(), left = cards
+  while left > 0 {
+    invariant shares.sum(share => share.cards) == cards - left
+    invariant state.bundles.sum_change(old state.bundles, bundle => bundle.cards) == cards - left
+
+    (number, found) = bundle_to_fill(state, destination)
+    var bundle = found
+    taken = bundle.fill(left)
+    shares.push(Share { bundle: number, cards: taken, closes_it: bundle.status() is :closed })
+    state.bundles.put(number, bundle)
+    left -= taken
+  }
+
+  shares
+}
+
+// A new bundle is returned without being saved.
+fn bundle_to_fill(state: State, destination: Str) -> (BundleNumber, Bundle) {
+  if open_bundles(state, destination).first() is some(number) {
+    return (number, state.bundles.get(number) else panic("an index lists only rows that exist"))
+  }
+
+  number = state.bundles.size() + 1
+  if state.bundles.has(number) { panic("bundles are numbered without gaps") }
+  weights = state.destinations.read(destination, row => row.weights)
+    else panic("destinations are never removed")
+  (number, Bundle { destination, weights })
+}
+
+fn open_bundles(state: State, destination: Str) -> List<BundleNumber> {
+  state.bundles.all_with_key(it => it.destination, (destination, Status.open.name)).keys()
+}
+
+// Gives a destination's open bundles its new weights, which may close them.
+pub fn reweigh(edit state: State, destination: Str, weights: Weights) {
+  claim state.bundles.sum_change(old state.bundles, bundle => bundle.cards) == 0
+
+  for number in open_bundles(state, destination) {
+    _ = state.bundles.update(number, bundle => { bundle.weights = weights })
+  }
+}
