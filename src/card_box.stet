@@ -7,11 +7,14 @@ pub type BoxNumber = Int
 // 100,000 cards weigh about 300 kg.
 pub type CardCount = Int where 0 <= it <= 100_000
 
-pub type Status = waiting | claimed
+// A held box has cards that no pile was meant for, and waits for a manager.
+pub type Status = waiting | claimed | sorted | held
 
 pub data CardBox {
   label: Text,
   cards: CardCount,
+  from_box: BoxNumber? = none,       // A sack has none.
+  destinations: List<Text>? = none,  // With none, it may have cards for anywhere.
   status: Status,
   changed: Stamp,  // who gave it that status
 }
@@ -19,4 +22,9 @@ pub data CardBox {
 // The id of the member who is sorting it.
 pub fn CardBox.holder(self) -> Text? {
   if @status is :claimed { @changed.member_id } else { none }
+}
+
+pub fn CardBox.may_have(self, destination: Text) -> Bool {
+  listed = @destinations else return true
+  listed.has(destination)
 }

@@ -11,6 +11,7 @@ import ./api/accounts
 import ./api/boxes
 import ./api/claims
 import ./api/destinations
+import ./api/reports
 import ./state { database, manager_role }
 
 fn add_routes(edit router: http.Router<Text>) {
@@ -18,6 +19,7 @@ fn add_routes(edit router: http.Router<Text>) {
   destinations.add_routes(edit router)
   boxes.add_routes(edit router)
   claims.add_routes(edit router)
+  reports.add_routes(edit router)
   router.health("/healthz", () => true)
 }
 

@@ -40,19 +40,21 @@ pub fn claim_box(edit state: State, number: BoxNumber, table_size: TableSize, by
     state.schemes.row(number) is some(saved) and saved.piles.size <= table_size
   }
 
-  _ = find_with_status(state, number, :waiting)
+  box = find_with_status(state, number, :waiting)
   if state.boxes.count_by(it => it.holder, by.member_id) >= max_claims_per_member {
     fail error.conflict("Report or release one of your boxes first.", code: "too_many_claims")
   }
 
-  state.schemes.put(number, Scheme(state.directory(), expected_cards(state), table_size))
+  state.schemes.put(number, Scheme(state.directory(), expected_cards(state, box), table_size))
   set_status(edit state, number, :claimed, by)
 }
 
-fn expected_cards(state: State) -> Map<Text, Volume> {
+fn expected_cards(state: State, box: CardBox) -> Map<Text, Volume> {
   var expected = Map<Text, Volume>()
   for (code, destination) in state.destinations.all().to_list() {
-    if destination.is_in_use() { expected[code] = destination.expected_cards }
+    if destination.is_in_use() and box.may_have(code) {
+      expected[code] = destination.expected_cards
+    }
   }
 
   expected
@@ -68,6 +70,16 @@ pub fn release(edit state: State, number: BoxNumber, by: Stamp, is_manager: Bool
   if not is_manager { check_holder(box, by) }
   state.schemes.remove(number)
   set_status(edit state, number, :waiting, by)
+}
+
+// Marks a box as sorted, and returns the scheme that it was sorted by. The caller has to put its
+// cards somewhere.
+pub fn finish(edit state: State, number: BoxNumber, by: Stamp) -> Scheme {
+  scheme = scheme_of(state, number)
+  check_holder(find(state, number), by)
+  state.schemes.remove(number)
+  set_status(edit state, number, :sorted, by)
+  scheme
 }
 
 fn check_holder(box: CardBox, by: Stamp) {

@@ -6,6 +6,7 @@ import ./bundle { Bundle, BundleNumber }
 import ./card_box { BoxNumber, CardBox }
 import ./destination { Destination }
 import ./directory { Entry }
+import ./records { Difference, Move }
 import ./scheme { Scheme }
 
 pub data DestinationIndexes { prefix: store.Index<Text>, exception: store.Index<Text> }
@@ -44,6 +45,8 @@ pub type State {
   pub boxes: store.Table<BoxNumber, CardBox, store.InMemory, BoxIndexes> = store.Table(),
   pub schemes: store.Table<BoxNumber, Scheme> = store.Table(),  // of the claimed boxes
   pub bundles: store.Table<BundleNumber, Bundle, store.InMemory, BundleIndexes> = store.Table(),
+  pub reports: store.Table<BoxNumber, List<Move>> = store.Table(),  // of the sorted boxes
+  pub differences: store.Table<Int, Difference> = store.Table(),    // in order, from 1
 }
 
 pub State is store.Tables
@@ -76,7 +79,7 @@ pub State is saved_state.Stored {
   keeps_members = true
 
   fn rules(before: State, after: State, edit tx: Tx) {
-    State { destinations, boxes, schemes, bundles: _ } = after
+    State { destinations, boxes, schemes, bundles: _, reports: _, differences: _ } = after
 
     only_holder = boxes.all_changes(before.boxes, (_, was, now) => {
       holder = was?.holder() else return true

@@ -15,11 +15,19 @@ pub fn add_routes(edit router: http.Router<Text>) {
   router.write("POST /boxes", receive)
 }
 
-data BoxReply is Json { number: BoxNumber, label: Text, cards: Int, status: Status, changed: Stamp }
+data BoxReply is Json {
+  number: BoxNumber,
+  label: Text,
+  cards: Int,
+  from_box: BoxNumber?,
+  destinations: List<Text>?,
+  status: Status,
+  changed: Stamp,
+}
 
 fn BoxReply.of(number: BoxNumber, box: CardBox) -> BoxReply {
-  CardBox { label, cards, status, changed } = box
-  BoxReply { number, label, cards, status, changed }
+  CardBox { label, cards, from_box, destinations, status, changed } = box
+  BoxReply { number, label, cards, from_box, destinations, status, changed }
 }
 
 data Filter is http.Query { status: Status = :waiting }

@@ -51,3 +51,15 @@ pub fn with_club(scene: fn(People)) {
 pub fn claim_box(member: TestClient, number: Int, piles: Int) -> Reply {
   member.post("/boxes/{number}/claim", json.object().put("piles", piles).finish())
 }
+
+pub fn report(member: TestClient, number: Int, counts: List<Int>) -> Reply {
+  member.post("/boxes/{number}/report", json.object().put("counts", counts).finish())
+}
+
+// Claims a box for a table with a pile for each count, and reports them.
+pub fn sort(member: TestClient, number: Int, counts: List<Int>) -> Reply {
+  expect claim_box(member, number, counts.size).status() == 201
+  reply = report(member, number, counts)
+  expect reply.status() == 201
+  reply
+}
