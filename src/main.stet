@@ -9,6 +9,7 @@ import server/members
 import server/saved_state
 import ./api/accounts
 import ./api/boxes
+import ./api/bundles
 import ./api/claims
 import ./api/destinations
 import ./api/reports
@@ -20,6 +21,7 @@ fn add_routes(edit router: http.Router<Text>) {
   boxes.add_routes(edit router)
   claims.add_routes(edit router)
   reports.add_routes(edit router)
+  bundles.add_routes(edit router)
   router.health("/healthz", () => true)
 }
 

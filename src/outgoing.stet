@@ -1,7 +1,13 @@
 // How finished piles become bundles.
+import error
 import ./bundle { Bundle, BundleNumber, Status, Weights }
 import ./card_box { CardCount }
+import ./ledger
+import ./records { Difference, Note }
+import ./stamp { Stamp }
 import ./state { State }
+
+pub fn find(state: State, number: BundleNumber) -> Bundle { error.found(state.bundles.get(number)) }
 
 // The part of a pile that went into one bundle.
 pub data Share { bundle: BundleNumber, cards: CardCount, closes_it: Bool }
@@ -51,4 +57,18 @@ pub fn reweigh(edit state: State, destination: Str, weights: Weights) {
   for number in open_bundles(state, destination) {
     _ = state.bundles.update(number, bundle => { bundle.weights = weights })
   }
+}
+
+// A bundle that turns out to be under mailing weight is open again.
+pub fn recount(edit state: State, number: BundleNumber, counted: CardCount, note: Note, by: Stamp) {
+  bundle = find(state, number)
+  ledger.record(edit state, Difference {
+    of: :bundle(number),
+    expected: bundle.cards,
+    counted,
+    note,
+    by,
+  })
+
+  state.bundles.put(number, Bundle { ..bundle, cards: counted })
 }
