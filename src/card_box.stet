@@ -8,7 +8,7 @@ pub type BoxNumber = Int
 pub type CardCount = Int where 0 <= it <= 100_000
 
 // A held box has cards that no pile was meant for, and waits for a manager.
-pub type Status = waiting | claimed | sorted | held
+pub type Status = waiting | claimed | sorted | held | written_off
 
 pub data CardBox {
   label: Text,

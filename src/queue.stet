@@ -87,3 +87,15 @@ fn check_holder(box: CardBox, by: Stamp) {
     fail error.forbidden("Someone else has claimed the box.", code: "not_yours")
   }
 }
+
+// Has a held box sorted again from the start, as after adding the prefixes that its cards lacked.
+pub fn requeue(edit state: State, number: BoxNumber, by: Stamp) {
+  box = find_with_status(state, number, :held)
+  state.boxes.put(number, CardBox { ..box, destinations: none, status: :waiting, changed: by })
+}
+
+// Takes a held box's cards out of the sorting, as undeliverable.
+pub fn write_off(edit state: State, number: BoxNumber, by: Stamp) {
+  _ = find_with_status(state, number, :held)
+  set_status(edit state, number, :written_off, by)
+}

@@ -13,6 +13,8 @@ pub fn add_routes(edit router: http.Router<Text>) {
   router.read("GET /boxes", list)
   router.read("GET /boxes/:number", show)
   router.write("POST /boxes", receive)
+  router.write("POST /boxes/:number/requeue", requeue)
+  router.write("POST /boxes/:number/write-off", write_off)
 }
 
 data BoxReply is Json {
@@ -52,5 +54,19 @@ fn receive(caller: Staff<Text>, request: Request, sack: Sack) -> Response {
   database.write(request, caller, (state, tx) => {
     number = queue.receive(edit state, sack.label, sack.cards, Stamp.of(tx))
     http.json_of(201, BoxReply.of(number, queue.find(state, number)))
+  })
+}
+
+fn requeue(caller: Staff<Text>, request: Request, number: BoxNumber) -> Response {
+  database.write(request, caller, (state, tx) => {
+    queue.requeue(edit state, number, Stamp.of(tx))
+    http.json_of(200, BoxReply.of(number, queue.find(state, number)))
+  })
+}
+
+fn write_off(caller: Staff<Text>, request: Request, number: BoxNumber) -> Response {
+  database.write(request, caller, (state, tx) => {
+    queue.write_off(edit state, number, Stamp.of(tx))
+    http.json_of(200, BoxReply.of(number, queue.find(state, number)))
   })
 }

@@ -1,5 +1,5 @@
 import server/scenarios
-import ./club { with_server }
+import ./club { People, with_club, with_server }
 
 with scenarios
 
@@ -26,5 +26,24 @@ test "only a manager enters a sack, and it has a believable count" {
     for cards in ["0", "-1", "50001", "1.5"] {
       expect maja.post("/boxes", sack.replace("7", cards)).status() == 400
     }
+  })
+}
+
+test "held cards are sorted again once the manager has added their destination" {
+  with_club((People { maja, ana, .. }) => {
+    _ = club.sort(ana, 1, [997, 0, 0, 0, 3])
+    club.save_destination(maja, "JARL", ["JA"], 1_000)
+    expect maja.post("/boxes/1/requeue", "").text_at("error") == "not_held"
+    expect maja.post("/boxes/2/requeue", "").text_at("status") == "waiting"
+    expect club.sort(ana, 2, [3, 0, 0]).text_at("moves.0.destination") == "JARL"
+  })
+}
+
+test "only held cards are written off, and that's final" {
+  with_club((People { maja, ana, .. }) => {
+    expect maja.post("/boxes/1/write-off", "").text_at("error") == "not_held"
+    _ = club.sort(ana, 1, [997, 0, 0, 0, 3])
+    expect maja.post("/boxes/2/write-off", "").text_at("status") == "written_off"
+    expect maja.post("/boxes/2/requeue", "").text_at("error") == "not_held"
   })
 }
