@@ -8,6 +8,7 @@ import server/http
 import server/members
 import server/saved_state
 import ./api/accounts
+import ./api/audit
 import ./api/boxes
 import ./api/bundles
 import ./api/claims
@@ -22,6 +23,7 @@ fn add_routes(edit router: http.Router<Text>) {
   claims.add_routes(edit router)
   reports.add_routes(edit router)
   bundles.add_routes(edit router)
+  audit.add_routes(edit router)
   router.health("/healthz", () => true)
 }
 
