@@ -17,6 +17,8 @@ pub type Status = open | closed
 
 pub data Bundle { destination: Text, weights: Weights, cards: CardCount = 0 }
 
+pub fn Bundle.cards_inside(self) -> Int { @cards }
+
 pub fn Bundle.milligrams(self) -> Int { @cards * @weights.card_milligrams }
 
 pub fn Bundle.status(self) -> Status {

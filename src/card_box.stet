@@ -28,3 +28,11 @@ pub fn CardBox.may_have(self, destination: Text) -> Bool {
   listed = @destinations else return true
   listed.has(destination)
 }
+
+pub fn CardBox.cards_received(self) -> Int {
+  if @from_box is none { @cards } else { 0 }
+}
+
+pub fn CardBox.cards_inside(self) -> Int {
+  if @status is :sorted { 0 } else { @cards }
+}

@@ -28,7 +28,7 @@ pub fn balance(state: State) -> Balance {
   var totals = Balance {}
   for row in state.boxes.all() {
     box = row.value()
-    if box.from_box is none { totals.received += box.cards }
+    totals.received += box.cards_received()
     match box.status {
       :waiting | :claimed | :held => totals.in_boxes += box.cards
       :written_off => totals.written_off += box.cards

@@ -15,12 +15,13 @@ pub data Share { bundle: BundleNumber, cards: CardCount, closes_it: Bool }
 // Adds a pile to its destination's oldest open bundle, and what doesn't fit to further ones.
 pub fn add_pile(edit state: State, destination: Str, cards: CardCount) -> List<Share> {
   claim result.sum(share => share.cards) == cards
-  claim state.bundles.sum_change(old state.bundles, bundle => bundle.cards) == cards
+  claim state.bundles.sum_change(old state.bundles, Bundle.cards_inside) == cards
+  claim identical(state, State { ..old state, bundles: state.bundles })
 
   var shares = List<Share>(), left = cards
   while left > 0 {
     invariant shares.sum(share => share.cards) == cards - left
-    invariant state.bundles.sum_change(old state.bundles, bundle => bundle.cards) == cards - left
+    invariant state.bundles.sum_change(old state.bundles, Bundle.cards_inside) == cards - left
 
     (number, found) = bundle_to_fill(state, destination)
     var bundle = found
@@ -52,7 +53,7 @@ fn open_bundles(state: State, destination: Str) -> List<BundleNumber> {
 
 // Gives a destination's open bundles its new weights, which may close them.
 pub fn reweigh(edit state: State, destination: Str, weights: Weights) {
-  claim state.bundles.sum_change(old state.bundles, bundle => bundle.cards) == 0
+  claim state.bundles.sum_change(old state.bundles, Bundle.cards_inside) == 0
 
   for number in open_bundles(state, destination) {
     _ = state.bundles.update(number, bundle => { bundle.weights = weights })

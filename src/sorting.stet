@@ -1,5 +1,6 @@
 // What becomes of the piles that a volunteer reports.
 import error
+import ./bundle { Bundle }
 import ./card_box { BoxNumber, CardBox, CardCount }
 import ./ledger
 import ./outgoing
@@ -11,6 +12,8 @@ import ./state { State }
 
 // `counts` has the cards on each pile of the box's scheme.
 pub fn report(edit state: State, number: BoxNumber, counts: [CardCount], note: Note, by: Stamp) {
+  claim if succeeds { balances_but_for(old state, state, 0) }
+
   expected = queue.find(state, number).cards
   scheme = queue.finish(edit state, number, by)
   if counts.size != scheme.piles.size {
@@ -29,12 +32,23 @@ pub fn report(edit state: State, number: BoxNumber, counts: [CardCount], note: N
 
   var moves = List<Move>()
   for at, cards in counts {
+    invariant balances_but_for(old state, state, counted - counts[..at].sum(count => Int(count)))
+
     if cards == 0 { continue }
     pile = CountedPile { box: number, number: at + 1, contents: scheme.piles[at], cards }
     moves.append(put_away(edit state, pile, by))
   }
 
   state.reports.insert(number, moves)
+}
+
+// Whether the counts balance, apart from the cards that are still on the volunteer's table.
+spec fn balances_but_for(before: State, after: State, on_table: Int) -> Bool {
+  after.boxes.sum_change(before.boxes, CardBox.cards_received) == 0
+    and after.differences.sum_change(before.differences, Difference.extra_cards) is some(recorded)
+    and after.boxes.sum_change(before.boxes, CardBox.cards_inside) is some(boxed)
+    and after.bundles.sum_change(before.bundles, Bundle.cards_inside) is some(bundled)
+    and recorded == boxed + bundled + on_table
 }
 
 data CountedPile { box: BoxNumber, number: Int, contents: Pile, cards: CardCount }

@@ -79,17 +79,45 @@ pub State is saved_state.Stored {
   keeps_members = true
 
   fn rules(before: State, after: State, edit tx: Tx) {
-    State { destinations, boxes, schemes, bundles: _, reports: _, differences: _ } = after
+    State { destinations, boxes, schemes, bundles, reports, differences } = after
+
+    received = boxes.total_change(before.boxes, CardBox.cards_received)
+    recorded = differences.total_change(before.differences, Difference.extra_cards)
+    boxed = boxes.total_change(before.boxes, CardBox.cards_inside)
+    bundled = bundles.total_change(before.bundles, Bundle.cards_inside)
+    kept_balance = tx.keeps_rule(
+      "counts balance, or the difference is recorded",
+      received + recorded == boxed + bundled,
+    )
+    proved require kept_balance
+
+    records_stay = differences.all_old_rows(before.differences, _ => false)
+      and reports.all_old_rows(before.reports, _ => false)
+    kept_records = tx.keeps_rule("a record is never changed or removed", records_stay)
+    proved require kept_records
+
+    only_unfinished =
+      boxes.all_old_rows(before.boxes, box => box.status is :waiting | :claimed | :held)
+    kept_finished = tx.keeps_rule("a box that's sorted or written off stays so", only_unfinished)
+    proved require kept_finished
 
     only_holder = boxes.all_changes(before.boxes, (_, was, now) => {
       holder = was?.holder() else return true
       holder == tx.user_id or (tx.role >= manager_role and now?.status == :waiting)
     })
 
-    tx.guard_rule(
+    kept_holder = tx.keeps_rule(
       "only its holder changes a claimed box, though a manager may free it",
       only_holder,
     )
+    proved require kept_holder
+
+    recounted = differences.get(before.differences.size() + 1)?.of
+    stays_closed = bundles.all_changes(before.bundles, (number, was, _) => {
+      was?.status() != :closed or recounted == :bundle(number)
+    })
+
+    tx.guard_rule("only a recount changes a closed bundle", stays_closed)
 
     has_schemes = boxes.all_changes(before.boxes, (number, _, now) => {
       schemes.has(number) == (now?.status == :claimed)

@@ -1,0 +1,110 @@
+// These break each rule on purpose. The routes never do, so nothing else would notice if a rule
+// were weakened or removed.
+import ./bundle { usual_weights }
+import ./call_sign { CallSign }
+import ./card_box { CardCount, Status }
+import ./records { Counted }
+import ./stamp { Stamp }
+
+fn stamp(name: Str) -> Stamp { Stamp { member_id: name, name, at: Moment.epoch() } }
+
+fn State.put_box(edit self, number: BoxNumber, status: Status, by: Str) {
+  @boxes.put(number, CardBox { label: "March", cards: 700, status, changed: stamp(by) })
+  if status is :claimed {
+    @schemes.put(number, Scheme([], Map(), 2))
+  } else {
+    @schemes.remove(number)
+  }
+}
+
+fn State.put_bundle(edit self, number: BundleNumber, cards: CardCount) {
+  @bundles.put(number, Bundle { destination: "DARC", weights: usual_weights, cards })
+}
+
+fn difference(of: Counted, expected: CardCount, counted: CardCount) -> Difference {
+  Difference { of, expected, counted, note: "", by: stamp("ana") }
+}
+
+// Box 1 is sorted, Ana has claimed box 2, and bundle 1 is closed. Maja is a manager.
+fn is_allowed(user_id: Str, make_edit: fn(edit State)) -> Bool {
+  var before = State {}
+  before.put_box(1, :sorted, "ana")
+  before.put_box(2, :claimed, "ana")
+  before.put_bundle(1, 667)
+  before.reports.put(1, [])
+  before.differences.put(1, difference(:box(1), 700, 667))
+
+  role = if user_id == "maja" { manager_role } else { 0 }
+  var after = copy before, tx = saved_state.fake_tx(user_id, Moment.epoch(), role)
+  make_edit(edit after)
+  saved_state.run_rules(before, after, edit tx)
+  tx.broken_rule is none
+}
+
+test "a split balances only with the right difference" {
+  bundled: CardCount = each(699, 700, 701)
+  counted: CardCount = each(699, 700, 701)
+  allowed = is_allowed("ana", state => {
+    state.put_box(2, :sorted, "ana")
+    state.put_bundle(2, bundled)
+    if counted != 700 { state.differences.put(2, difference(:box(2), 700, counted)) }
+  })
+
+  expect allowed == (bundled == counted)
+}
+
+test "a record is never changed or removed" {
+  expect not is_allowed("maja", state => state.differences.put(1, difference(:box(2), 700, 667)))
+  expect not is_allowed("maja", state => state.reports.remove(1))
+}
+
+test "a sorted box can't be queued again, even with a difference to cover it" {
+  expect not is_allowed("maja", state => {
+    state.put_box(1, :waiting, "maja")
+    state.differences.put(2, difference(:box(1), 0, 700))
+  })
+}
+
+test "only its holder changes a claimed box, though a manager may free it" {
+  expect is_allowed(each("ana", "maja"), state => state.put_box(2, :waiting, "ana"))
+  expect not is_allowed("bor", state => state.put_box(2, :waiting, "bor"))
+  expect not is_allowed("maja", state => state.put_box(2, :claimed, "maja"))
+}
+
+test "only a recount changes a closed bundle" {
+  recounted = each(Counted.bundle(1), Counted.bundle(2), Counted.box(1))
+  allowed = is_allowed("maja", state => {
+    state.put_bundle(1, 670)
+    state.differences.put(2, difference(recounted, 667, 670))
+  })
+
+  expect allowed == (recounted == :bundle(1))
+}
+
+test "a box has a scheme while it's claimed" {
+  expect is_allowed("bor", state => state.put_box(3, :claimed, "bor"))
+  expect not is_allowed("bor", state => {
+    state.put_box(3, :claimed, "bor")
+    state.schemes.remove(3)
+  })
+}
+
+fn State.put_destination(edit self, number: Int, signs: Int) {
+  prefixes = List.filled_by(signs, i => CallSign("{number}A{i}"))
+  destination = Destination {
+    name: "Any",
+    prefixes,
+    exceptions: prefixes,
+    expected_cards: 1,
+    weights: usual_weights,
+  }
+
+  @destinations.put("D{number}", destination)
+}
+
+test "destinations, prefixes and exceptions are limited" {
+  expect is_allowed("maja", state => for i in 0..500 { state.put_destination(i, 1) })
+  expect not is_allowed("maja", state => for i in 0..501 { state.put_destination(i, 1) })
+  expect is_allowed("maja", state => state.put_destination(1, 10_000))
+  expect not is_allowed("maja", state => state.put_destination(1, 10_001))
+}
