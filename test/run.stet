@@ -1,0 +1,100 @@
+// Runs the built server at its largest sizes, and checks that what it saved survives a kill.
+import exec
+import json
+import settings
+import web
+
+const destination_count = 500
+const entry_count = 20_000
+const password = "a long password"
+
+fn start() -> exec.Child {
+  program = settings.program("PROGRAM") else panic("PROGRAM isn't set")
+  options = exec.Start {
+    output: :pipe,
+    error: :inherit,
+    env: [
+      exec.Variable { name: "MANAGER_NAME", value: "maja" },
+      exec.Variable { name: "MANAGER_PASSWORD", value: password },
+    ],
+    overrides: exec.any_environment(),
+  }
+
+  :started(server) = exec.start(program, options) else panic("the server didn't start")
+  if Exec.stream(server, :output)?.next() is none { panic("the server didn't start") }
+  server
+}
+
+fn longest_sign(number: Int) -> Text { "S{number.zero_pad(31)}" }
+
+// Its bundles are the smallest possible, with ten cards each.
+fn save_destination(api: web.Client, number: Int, prefix_count: Int) {
+  body = json.object()
+    .put("name", "Bureau {number}")
+    .put("prefixes", List.filled_by(prefix_count, i => longest_sign(number * prefix_count + i)))
+    .put("expected_cards", 1_000_000_000 / (number + 1))
+    .put("mailing_grams", 100)
+    .put("card_milligrams", 10_000)
+    .finish()
+  _ = api.request("/destinations/D{number}", web.Request { method: "PUT", body: :json(body) })
+}
+
+// Claims a new sack. Returns its number, and how many piles its scheme has.
+fn claim_sack(api: web.Client, table_size: Int) -> (Int, Int) {
+  sack = json.object().put("label", "Huge").put("cards", 50_000).finish()
+  number = api.post_json<json.Tree>("/boxes", sack).at("number").int()
+  began = Clock.monotonic()
+  scheme = api.post_json<json.Tree>(
+    "/boxes/{number}/claim",
+    json.object().put("piles", table_size).finish(),
+  )
+  Console.print("a claim for {table_size} piles took {Clock.monotonic() - began}")
+  (number, scheme.at("piles").items().count())
+}
+
+fn report(api: web.Client, number: Int, counts: List<Int>) {
+  began = Clock.monotonic()
+  reply =
+    api.post_json<json.Tree>("/boxes/{number}/report", json.object().put("counts", counts).finish())
+  Console.print("a report of {counts.size} piles took {Clock.monotonic() - began}")
+  if reply.at("moves").items().count() != 10_000 {
+    panic("100,000 cards should fill 10,000 bundles")
+  }
+}
+
+fn sort_largest_sacks(api: web.Client) {
+  save_destination(api, 0, entry_count)
+  report(api, claim_sack(api, 2).0, [100_000, 0])
+
+  for number in 0..destination_count {
+    save_destination(api, number, entry_count / destination_count)
+  }
+
+  for table_size in [2, 3, 12] {
+    if claim_sack(api, table_size).1 != table_size { panic("the scheme should fill the table") }
+  }
+
+  (number, pile_count) = claim_sack(api, 1_000)
+  found = api.get_json<json.Tree>("/boxes/{number}/lookup?call={longest_sign(entry_count - 1)}")
+  if found.at("pile").int() != destination_count {
+    panic("the quietest destination should be last")
+  }
+
+  report(api, number, List.filled(pile_count - 1, 200) + [0])
+}
+
+fn main() {
+  url = settings.url("URL") else panic("URL isn't set")
+  var api = web.Client { site: web.site(url) }, server = start()
+  login = json.object().put("name", "maja").put("password", password).finish()
+  token = api.post_json<json.Tree>("/login", login).at("token").text()
+  api.auth = web.bearer_from_secret(copy token, url)
+  sort_largest_sacks(api)
+
+  _ = exec.stop(server, :kill, 0s)
+  server = start()
+  balance = api.get_json<json.Tree>("/balance")
+  if balance.at("in_closed_bundles").int() != 200_000 { panic("bundles are lost") }
+  if balance.at("extra").int() != 100_000 { panic("differences are lost") }
+  if exec.stop(server, :term, 10s) is not :exited(0) { panic("the server didn't stop cleanly") }
+}
