@@ -67,18 +67,34 @@ fn show(_: SignedIn<Text>, code: Code) -> DestinationBody {
 fn save(caller: Staff<Text>, request: Request, code: Code, body: DestinationBody) -> Response {
   destination = body.to_destination()
   database.write(request, caller, (state, _) => {
-    if state.destinations.has_conflict(code, destination) {
-      fail error.conflict(
-        "Another destination has one of these prefixes or exceptions.",
-        code: "taken",
-      )
-    }
+    check_free(
+      code,
+      "prefixes",
+      body.prefixes,
+      sign => state.destinations.all_with_key(it => it.prefix, sign).keys(),
+    )
+    check_free(
+      code,
+      "exceptions",
+      body.exceptions,
+      sign => state.destinations.all_with_key(it => it.exception, sign).keys(),
+    )
 
     status: u16 = if state.destinations.has(code) { 200 } else { 201 }
     state.destinations.put(code, destination)
     outgoing.reweigh(edit state, code, destination.weights)
     http.json_of(status, DestinationBody.of(destination))
   })
+}
+
+// The indexes would refuse a sign that another destination has, but without saying which it is.
+fn check_free(code: Str, field: Str, signs: [CallSign], owners: fn(Text) -> List<Text>) {
+  for at, sign in signs {
+    if owners(Text(sign)).any(owner => owner != code) {
+      taken = error.conflict("belongs to another destination", code: "taken")
+      fail error.with_field(taken, "{field}[{at}]")
+    }
+  }
 }
 
 data Lookup is http.Query { call: CallSign }

@@ -20,6 +20,8 @@ test "a prefix or an exception leads to one destination" {
     maja = log_in("maja")
     expect maja.put("/destinations/DARC", germany).status() == 201
     expect maja.put("/destinations/OTHER", germany).text_at("error") == "taken"
+    overlap = maja.put("/destinations/OTHER", germany.replace("dl", "OE"))
+    expect overlap.status() == 409 and overlap.text_at("field") == "prefixes[1]"
 
     special = `{"name":"Special","prefixes":[],"exceptions":["DL"],"expected_cards":1}`
     expect maja.put("/destinations/ONE", special).status() == 201
