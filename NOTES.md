@@ -19,3 +19,28 @@
    difference is written down for good.
 6. Nobody else can take or report the box that I'm sorting, and no box is counted twice.
 7. A bundle closes with the card that brings it to mailing weight, and no pile joins a closed one.
+
+## Other rules
+- An exception is one whole call sign. Call signs and prefixes are 1 to 32 letters, digits and
+  slashes, in either case. A destination's code is 1 to 32 capitals, digits and hyphens.
+- A prefix or an exception belongs to one destination. To move it, take it from the old one first.
+- A destination is never deleted. With no prefixes or exceptions, it gets no pile in new schemes.
+- Expected volumes only matter in proportion to each other. 0 is planned as 1, and ties go by code.
+- A table holds 2 to 1,000 piles. A scheme assumes that later volunteers' tables are the same size.
+- If no destination stands out, a first pass may have only shared piles, since that's less work.
+- The last pile takes unknown call signs and cards that were put in the wrong box, and is never
+  mailed. If it has no destinations of its own, it becomes a held box, which waits for a manager.
+- A scheme is fixed when the box is claimed. The manager's later edits apply to later claims.
+- A claim doesn't expire. It ends with a report, a release or the volunteer's removal.
+- A report is final. If its total isn't the box's count, it's accepted and the difference is recorded.
+  A mistyped pile is put right when its box is sorted or its bundle recounted.
+- A note is kept only with a difference, and an empty pile makes no box or bundle.
+- A pile joins its destination's oldest open bundle, and what doesn't fit goes on to the next.
+- New weights apply to a destination's open bundles, and may close them. A closed one keeps its own.
+- A recount that finds a closed bundle under weight opens it again. Mailing itself isn't tracked.
+- Every member sees all of the club's sorting. Records keep the name of a volunteer who is removed.
+- A volunteer who forgets their password is removed and added again. Starting the server with a new
+  `MANAGER_NAME` adds another manager, and a manager can't be removed.
+- Limits: 500 destinations, 20,000 prefixes and exceptions in all, 50,000 cards in a sack, 100,000 in
+  a report or a recount, and 20 claims for each member. Mailing weight is 100 g to 50 kg, and a card
+  weighs 0.5 g to 10 g. A name or a label has up to 200 bytes, and a note 2,000.
