@@ -64,7 +64,9 @@ fn show(_: SignedIn<Text>, code: Code) -> DestinationBody {
   DestinationBody.of(error.found(database.state().destinations.get(code)))
 }
 
-fn save(caller: Staff<Text>, request: Request, code: Code, body: DestinationBody) -> Response {
+fn save(caller: Staff<Text>, request: Request, code: Str, body: DestinationBody) -> Response {
+  // A Code parameter would answer 404, which doesn't help someone who is choosing a new code.
+  _ = error.check_field("code", Code.of(code), "must be 1 to 32 capital letters, digits or hyphens")
   destination = body.to_destination()
   database.write(request, caller, (state, _) => {
     check_free(

@@ -32,6 +32,7 @@ test "a prefix or an exception leads to one destination" {
 test "a bad field is refused by name" {
   with_server(() => {
     maja = log_in("maja")
+    expect maja.put("/destinations/darc", germany).status() == 400
     for (good, bad, field) in [
       ("dl", "d l", "prefixes[0]"),
       ("900", "-1", "expected_cards"),
