@@ -45,7 +45,7 @@ pub fn claim_box(edit state: State, number: BoxNumber, table_size: TableSize, by
     fail error.conflict("Report or release one of your boxes first.", code: "too_many_claims")
   }
 
-  state.schemes.put(number, Scheme(state.directory(), expected_cards(state, box), table_size))
+  state.schemes.insert(number, Scheme(state.directory(), expected_cards(state, box), table_size))
   set_status(edit state, number, :claimed, by)
 }
 

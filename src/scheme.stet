@@ -29,6 +29,7 @@ pub type Scheme { pub readonly entries: List<Entry>, pub readonly piles: List<Pi
   claim @piles.last() is some(:mixed(_))
 
 pub Scheme is store.Row
+pub Scheme is Equal
 
 // `expected` has the volume of each destination that may be in the box.
 pub fn Scheme.new(

@@ -75,6 +75,19 @@ fn State.entry_count(self) -> Int {
   @destinations.all_by(it => it.prefix).count() + @destinations.all_by(it => it.exception).count()
 }
 
+fn State.scheme_suits_box(self, number: BoxNumber) -> Bool {
+  @schemes.has(number) == (@boxes.get(number)?.status == :claimed)
+}
+
+// What's true of all the rows, in a new store and after every change.
+spec fn State.is_valid(self) -> Bool {
+  every number: BoxNumber {
+    (@schemes.row(number) is not none) == (@boxes.row(number)?.status == :claimed)
+  }
+}
+
+pub proof fn new_state_is_valid() { claim State {}.is_valid() }
+
 pub State is saved_state.Stored {
   keeps_members = true
 
@@ -119,11 +132,14 @@ pub State is saved_state.Stored {
 
     tx.guard_rule("only a recount changes a closed bundle", stays_closed)
 
-    has_schemes = boxes.all_changes(before.boxes, (number, _, now) => {
-      schemes.has(number) == (now?.status == :claimed)
-    })
+    // It can be broken from either table, so it looks at the changes to both.
+    has_schemes = boxes.all_changes(before.boxes, (number, _, _) => after.scheme_suits_box(number))
+      and schemes.all_changes(before.schemes, (number, _, _) => after.scheme_suits_box(number))
+    tx.guard_rule("a box has a scheme exactly while it's claimed", has_schemes)
 
-    tx.guard_rule("a box has a scheme while it's claimed", has_schemes)
+    schemes_stay = schemes.all_changes(before.schemes, (_, was, now) => was is none or now is none)
+    kept_schemes = tx.keeps_rule("a scheme is never replaced", schemes_stay)
+    proved require kept_schemes
 
     tx.guard_rule(
       "destinations are limited",
@@ -137,5 +153,10 @@ pub State is saved_state.Stored {
       has_same_destinations or after.entry_count() <= max_entries,
       message: "There can be at most 20,000 prefixes and exceptions.",
     )
+
+    if not tx.skips_proof {
+      proved require if before.is_valid() { after.is_valid() }
+      proved require if before.is_valid() { has_schemes }
+    }
   }
 }

@@ -89,6 +89,23 @@ test "a box has a scheme while it's claimed" {
   })
 }
 
+test "a claimed box's scheme isn't replaced or removed, even by its holder" {
+  user_id = each("ana", "bor", "maja")
+  expect not is_allowed(
+    user_id,
+    state => state.schemes.put(2, Scheme([], Map.of_pairs([("ARI", 1)]), 2)),
+  )
+  expect not is_allowed(user_id, state => state.schemes.remove(2))
+}
+
+test "a box that isn't claimed has no scheme" {
+  expect not is_allowed("ana", state => state.schemes.put(each(1, 3), Scheme([], Map(), 2)))
+  expect not is_allowed("ana", state => {
+    state.put_box(2, :waiting, "ana")
+    state.schemes.put(2, Scheme([], Map(), 2))
+  })
+}
+
 fn State.put_destination(edit self, number: Int, signs: Int) {
   prefixes = List.filled_by(signs, i => CallSign("{number}A{i}"))
   destination = Destination {
