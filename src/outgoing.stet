@@ -5,7 +5,7 @@ import ./card_box { CardCount }
 import ./ledger
 import ./records { Difference, Note }
 import ./stamp { Stamp }
-import ./state { State }
+import ./state { State, is_filling }
 
 pub fn find(state: State, number: BundleNumber) -> Bundle { error.found(state.bundles.get(number)) }
 
@@ -17,11 +17,13 @@ pub fn add_pile(edit state: State, destination: Str, cards: CardCount) -> List<S
   claim result.sum(share => share.cards) == cards
   claim state.bundles.sum_change(old state.bundles, Bundle.cards_inside) == cards
   claim identical(state, State { ..old state, bundles: state.bundles })
+  claim only_filled(old state, state)
 
   var shares = List<Share>(), left = cards
   while left > 0 {
     invariant shares.sum(share => share.cards) == cards - left
     invariant state.bundles.sum_change(old state.bundles, Bundle.cards_inside) == cards - left
+    invariant only_filled(old state, state)
 
     (number, found) = bundle_to_fill(state, destination)
     var bundle = found
@@ -32,6 +34,14 @@ pub fn add_pile(edit state: State, destination: Str, cards: CardCount) -> List<S
   }
 
   shares
+}
+
+// Whether all that happened to any bundle is that it was made or filled.
+pub spec fn only_filled(before: State, after: State) -> Bool {
+  every number: BundleNumber {
+    (was, now) = (before.bundles.row(number), after.bundles.row(number))
+    was == now or (is_filling(was, now) and (was is none or was?.weights == now?.weights))
+  }
 }
 
 // A new bundle is returned without being saved.
@@ -48,12 +58,27 @@ fn bundle_to_fill(state: State, destination: Str) -> (BundleNumber, Bundle) {
 }
 
 fn open_bundles(state: State, destination: Str) -> List<BundleNumber> {
+  claim every number: BundleNumber {
+    result.has(number)
+      == (state.bundles.row(number) is some(bundle)
+        and bundle.destination == destination
+        and bundle.status() is :open)
+  }
+
   state.bundles.all_with_key(it => it.destination, (destination, Status.open.name)).keys()
 }
 
 // Gives a destination's open bundles its new weights, which may close them.
 pub fn reweigh(edit state: State, destination: Str, weights: Weights) {
   claim state.bundles.sum_change(old state.bundles, Bundle.cards_inside) == 0
+  claim every number: BundleNumber {
+    (was, now) = ((old state).bundles.row(number), state.bundles.row(number))
+    if was is some(bundle) and bundle.destination == destination and bundle.status() is :open {
+      now == Bundle { ..bundle, weights }
+    } else {
+      now == was
+    }
+  }
 
   for number in open_bundles(state, destination) {
     _ = state.bundles.update(number, bundle => { bundle.weights = weights })

@@ -13,6 +13,7 @@ import ./state { State }
 // `counts` has the cards on each pile of the box's scheme.
 pub fn report(edit state: State, number: BoxNumber, counts: [CardCount], note: Note, by: Stamp) {
   claim if succeeds { balances_but_for(old state, state, 0) }
+  claim outgoing.only_filled(old state, state)
 
   expected = queue.find(state, number).cards
   scheme = queue.finish(edit state, number, by)
@@ -33,6 +34,7 @@ pub fn report(edit state: State, number: BoxNumber, counts: [CardCount], note: N
   var moves = List<Move>()
   for at, cards in counts {
     invariant balances_but_for(old state, state, counted - counts[..at].sum(count => Int(count)))
+    invariant outgoing.only_filled(old state, state)
 
     if cards == 0 { continue }
     pile = CountedPile { box: number, number: at + 1, contents: scheme.piles[at], cards }

@@ -75,6 +75,21 @@ fn State.entry_count(self) -> Int {
   @destinations.all_by(it => it.prefix).count() + @destinations.all_by(it => it.exception).count()
 }
 
+// Whether a bundle was new or open, lost no card, and took none after it reached mailing weight.
+pub fn is_filling(was: Bundle?, now: Bundle?) -> Bool {
+  Bundle { weights, cards, .. } = now else return false
+  had = was?.cards else 0
+  was_light = (cards - 1) * weights.card_milligrams < weights.mailing_grams * 1_000
+  was?.status() != :closed and (cards == had or (cards > had and was_light))
+}
+
+// Whether only a bundle's count changed, and the difference has both the old one and the new.
+fn is_recount(difference: Difference?, number: BundleNumber, was: Bundle?, now: Bundle?) -> Bool {
+  Difference { of, expected, counted, .. } = difference else return false
+  bundle = was else return false
+  of == :bundle(number) and expected == bundle.cards and now == Bundle { ..bundle, cards: counted }
+}
+
 fn State.scheme_suits_box(self, number: BoxNumber) -> Bool {
   @schemes.has(number) == (@boxes.get(number)?.status == :claimed)
 }
@@ -125,12 +140,23 @@ pub State is saved_state.Stored {
     )
     proved require kept_holder
 
-    recounted = differences.get(before.differences.size() + 1)?.of
-    stays_closed = bundles.all_changes(before.bundles, (number, was, _) => {
-      was?.status() != :closed or recounted == :bundle(number)
+    destinations_stay = bundles.all_changes(before.bundles, (_, was, now) => {
+      was is none or was?.destination == now?.destination
     })
 
-    tx.guard_rule("only a recount changes a closed bundle", stays_closed)
+    kept_destinations = tx.keeps_rule("a bundle keeps its destination for good", destinations_stay)
+    proved require kept_destinations
+
+    new_difference = differences.get(before.differences.size() + 1)
+    filled_in_order = bundles.all_changes(before.bundles, (number, was, now) => {
+      is_filling(was, now) or is_recount(new_difference, number, was, now)
+    })
+
+    kept_filling = tx.keeps_rule(
+      "but for a recount, a bundle only fills, and stops at the card that closes it",
+      filled_in_order,
+    )
+    proved require kept_filling
 
     // It can be broken from either table, so it looks at the changes to both.
     has_schemes = boxes.all_changes(before.boxes, (number, _, _) => after.scheme_suits_box(number))

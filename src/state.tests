@@ -1,6 +1,6 @@
 // These break each rule on purpose. The routes never do, so nothing else would notice if a rule
 // were weakened or removed.
-import ./bundle { usual_weights }
+import ./bundle { Weights, usual_weights }
 import ./call_sign { CallSign }
 import ./card_box { CardCount, Status }
 import ./records { Counted }
@@ -25,14 +25,16 @@ fn difference(of: Counted, expected: CardCount, counted: CardCount) -> Differenc
   Difference { of, expected, counted, note: "", by: stamp("ana") }
 }
 
-// Box 1 is sorted, Ana has claimed box 2, and bundle 1 is closed. Maja is a manager.
+// Box 1 is sorted, and Ana has claimed box 2. Bundle 1 is closed, and bundle 2 is open, with room
+// for 657 more cards. Maja is a manager.
 fn is_allowed(user_id: Str, make_edit: fn(edit State)) -> Bool {
   var before = State {}
   before.put_box(1, :sorted, "ana")
   before.put_box(2, :claimed, "ana")
   before.put_bundle(1, 667)
+  before.put_bundle(2, 10)
   before.reports.put(1, [])
-  before.differences.put(1, difference(:box(1), 700, 667))
+  before.differences.put(1, difference(:box(1), 700, 677))
 
   role = if user_id == "maja" { manager_role } else { 0 }
   var after = copy before, tx = saved_state.fake_tx(user_id, Moment.epoch(), role)
@@ -46,7 +48,8 @@ test "a split balances only with the right difference" {
   counted: CardCount = each(699, 700, 701)
   allowed = is_allowed("ana", state => {
     state.put_box(2, :sorted, "ana")
-    state.put_bundle(2, bundled)
+    state.put_bundle(3, 667)
+    state.put_bundle(4, bundled - 667)
     if counted != 700 { state.differences.put(2, difference(:box(2), 700, counted)) }
   })
 
@@ -54,7 +57,7 @@ test "a split balances only with the right difference" {
 }
 
 test "a record is never changed or removed" {
-  expect not is_allowed("maja", state => state.differences.put(1, difference(:box(2), 700, 667)))
+  expect not is_allowed("maja", state => state.differences.put(1, difference(:box(2), 700, 677)))
   expect not is_allowed("maja", state => state.reports.remove(1))
 }
 
@@ -79,6 +82,58 @@ test "only a recount changes a closed bundle" {
   })
 
   expect allowed == (recounted == :bundle(1))
+}
+
+test "a recount changes only the count, and records both the old one and the new" {
+  expect not is_allowed("maja", state => {
+    state.put_bundle(1, 670)
+    state.differences.put(2, difference(:bundle(1), 0, 3))
+  })
+
+  expect not is_allowed("maja", state => {
+    state.bundles.put(1, Bundle { destination: "DARC", weights: heavier, cards: 670 })
+    state.differences.put(2, difference(:bundle(1), 667, 670))
+  })
+}
+
+const heavier = Weights { ..usual_weights, mailing_grams: 5_000 }
+
+test "only an open bundle is given new weights" {
+  number = each(1, 2)
+  allowed = is_allowed("maja", state => {
+    _ = state.bundles.update(number, bundle => { bundle.weights = heavier })
+  })
+
+  expect allowed == (number == 2)
+}
+
+test "a bundle keeps its destination, and isn't removed" {
+  expect not is_allowed("maja", state => {
+    _ = state.bundles.update(each(1, 2), bundle => { bundle.destination = "ARI" })
+  })
+
+  expect not is_allowed("maja", state => {
+    state.bundles.remove(2)
+    state.put_bundle(3, 10)
+  })
+}
+
+test "a bundle, open or new, takes no card after the one that closes it" {
+  (open, new): (CardCount, CardCount) = each((667, 43), (668, 42), (43, 667), (42, 668))
+  allowed = is_allowed("ana", state => {
+    state.put_box(2, :sorted, "ana")
+    state.put_bundle(2, open)
+    state.put_bundle(3, new)
+  })
+
+  expect allowed == (max(open, new) == 667)
+}
+
+test "no card leaves an open bundle for another" {
+  expect not is_allowed("maja", state => {
+    state.put_bundle(2, 9)
+    state.put_bundle(3, 1)
+  })
 }
 
 test "a box has a scheme while it's claimed" {
