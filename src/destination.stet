@@ -1,6 +1,7 @@
 // The places that cards are mailed to, as the manager describes them.
 import ./bundle { Weights }
 import ./call_sign { CallSign }
+import ./directory { Entry }
 
 // A destination's short name, such as "DARC", which is written on its piles and bundles.
 pub type Code = Text
@@ -22,3 +23,20 @@ pub data Destination {
 
 // The manager retires a destination by taking away all that leads to it.
 pub fn Destination.is_in_use(self) -> Bool { not (@prefixes.is_empty() and @exceptions.is_empty()) }
+
+// Its part of the directory.
+pub fn Destination.entries(self, code: Text) -> List<Entry> {
+  claim every entry: Entry {
+    result.has(entry) == (entry.destination == code and @lists(entry))
+  }
+
+  @prefixes.map(sign => Entry { kind: :prefix, sign, destination: code })
+    + @exceptions.map(sign => Entry { kind: :exception, sign, destination: code })
+}
+
+pub spec fn Destination.lists(self, entry: Entry) -> Bool {
+  match entry.kind {
+    :prefix => @prefixes.has(entry.sign)
+    :exception => @exceptions.has(entry.sign)
+  }
+}

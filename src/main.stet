@@ -14,7 +14,12 @@ import ./api/bundles
 import ./api/claims
 import ./api/destinations
 import ./api/reports
+import ./queue
+import ./scheme { Scheme }
 import ./state { database, manager_role }
+
+// So what's proved of that function's scheme is true of every one that is made.
+claim never uses Scheme.new except [queue.claim_box]
 
 fn add_routes(edit router: http.Router<Text>) {
   accounts.add_routes(edit router)

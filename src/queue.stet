@@ -2,6 +2,7 @@
 import error
 import ./card_box { BoxNumber, CardBox, CardCount, Status }
 import ./destination { Volume }
+import ./directory { Entry }
 import ./planner { TableSize }
 import ./scheme { Scheme }
 import ./stamp { Stamp }
@@ -40,6 +41,23 @@ pub fn claim_box(edit state: State, number: BoxNumber, table_size: TableSize, by
     state.schemes.row(number) is some(saved) and saved.piles.size <= table_size
   }
 
+  // A box that's waiting can be claimed, unless the member has too many, and is then theirs.
+  claim succeeds
+    == ((old state).boxes.row(number)?.status == :waiting
+      and (old state).boxes.count_by(it => it.holder, by.member_id) < max_claims_per_member)
+  claim if succeeds {
+    (old state).boxes.row(number) is some(box)
+      and state.boxes.row(number) == CardBox { ..box, status: :claimed, changed: by }
+  }
+
+  claim if succeeds {
+    (old state).boxes.row(number) is some(box)
+      and state.schemes.row(number) is some(saved)
+      and has_whole_directory(saved, old state)
+      and has_piles_for(saved, old state, box)
+      and puts_busiest_first(saved, old state, box)
+  }
+
   box = find_with_status(state, number, :waiting)
   if state.boxes.count_by(it => it.holder, by.member_id) >= max_claims_per_member {
     fail error.conflict("Report or release one of your boxes first.", code: "too_many_claims")
@@ -49,7 +67,39 @@ pub fn claim_box(edit state: State, number: BoxNumber, table_size: TableSize, by
   set_status(edit state, number, :claimed, by)
 }
 
+spec fn has_whole_directory(scheme: Scheme, state: State) -> Bool {
+  every entry: Entry { scheme.entries.has(entry) == state.lists(entry) }
+}
+
+// Each of the box's destinations is in exactly one pile, and no other destination is in any.
+spec fn has_piles_for(scheme: Scheme, state: State, box: CardBox) -> Bool {
+  scheme.has_no_repeats() and every code: Text {
+    scheme.piles.any(pile => pile.has(code)) == (volume_in(state, box, code) is not none)
+  }
+}
+
+// If one of the box's destinations has a pile of its own, so does every busier one.
+spec fn puts_busiest_first(scheme: Scheme, state: State, box: CardBox) -> Bool {
+  every quiet: Text {
+    every busy: Text {
+      if volume_in(state, box, quiet) is some(fewer) and volume_in(state, box, busy) is some(more) {
+        if more > fewer and scheme.piles.has(:finished(quiet)) { scheme.piles.has(:finished(busy)) }
+      }
+    }
+  }
+}
+
+// The volume that the manager gave for a destination, unless it's retired or isn't in this box.
+spec fn volume_in(state: State, box: CardBox, code: Text) -> Volume? {
+  row = try state.destinations.row(code)
+  if row.prefixes.size + row.exceptions.size == 0 { return none }
+  if box.destinations is some(listed) and not listed.has(code) { return none }
+  row.expected_cards
+}
+
 fn expected_cards(state: State, box: CardBox) -> Map<Text, Volume> {
+  claim every code: Text { result.get(code) == volume_in(state, box, code) }
+
   var expected = Map<Text, Volume>()
   for (code, destination) in state.destinations.all().to_list() {
     if destination.is_in_use() and box.may_have(code) {

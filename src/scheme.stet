@@ -45,13 +45,7 @@ pub fn Scheme.new(
     expected.has(code) == result.piles.any(pile => pile.has(code))
   }
 
-  claim every code: Text {
-    every i in 0..result.piles.size {
-      every j in 0..i {
-        not (result.piles[i].has(code) and result.piles[j].has(code))
-      }
-    }
-  }
+  claim result.has_no_repeats()
 
   // If a destination has a pile of its own, so does every busier one.
   claim every quiet, quiet_volume in expected {
@@ -68,6 +62,15 @@ pub fn Scheme.new(
   prove every at, code in ranked { piles[plan.places[at]].has(code) }
   prove every at in 0..plan.finished { piles[at] == :finished(ranked[at]) }
   Scheme { entries, piles }
+}
+
+// No destination is in two piles.
+pub spec fn Scheme.has_no_repeats(self) -> Bool {
+  every code: Text {
+    every i in 0..@piles.size {
+      every j in 0..i { not (@piles[i].has(code) and @piles[j].has(code)) }
+    }
+  }
 }
 
 // Ties stay in the order that they were given.

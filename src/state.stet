@@ -62,13 +62,25 @@ const max_entries = 20_000
 
 // Every destination's prefixes and exceptions.
 pub fn State.directory(self) -> List<Entry> {
+  claim every entry: Entry { result.has(entry) == @lists(entry) }
+
   var entries = List<Entry>()
-  for (destination, row) in @destinations.all().to_list() {
-    for sign in row.prefixes { entries.push(Entry { kind: :prefix, sign, destination }) }
-    for sign in row.exceptions { entries.push(Entry { kind: :exception, sign, destination }) }
+  rows = @destinations.all().to_list()
+  for at, (code, destination) in rows {
+    invariant every entry: Entry {
+      entries.has(entry)
+        == any i in 0..at { rows[i].0 == entry.destination and rows[i].1.lists(entry) }
+    }
+
+    entries.append(destination.entries(code))
   }
 
   entries
+}
+
+// Whether the manager has given that prefix or exception to that destination.
+pub spec fn State.lists(self, entry: Entry) -> Bool {
+  @destinations.row(entry.destination) is some(destination) and destination.lists(entry)
 }
 
 fn State.entry_count(self) -> Int {

@@ -48,6 +48,8 @@ fn SchemeReply.of(scheme: Scheme) -> SchemeReply {
 data Claim is Json { piles: TableSize }
 
 fn claim_box(caller: SignedIn<Text>, request: Request, number: BoxNumber, body: Claim) -> Response {
+  claim before queue.claim_box(_, box, table_size, _) { box == number and table_size == body.piles }
+
   database.write(request, caller, (state, tx) => {
     queue.claim_box(edit state, number, body.piles, Stamp.of(tx))
     http.json_of(201, SchemeReply.of(queue.scheme_of(state, number)))

@@ -24,6 +24,21 @@ test "a claim's scheme fits the table, and outlasts the manager's edits and a po
   })
 }
 
+test "a mixed box's scheme goes by today's volumes of its own destinations, and ties by code" {
+  with_club((People { maja, ana, .. }) => {
+    _ = club.sort(ana, 1, [700, 300])
+    club.save_destination(maja, "JARL", ["JA"], 5_000)
+    club.save_destination(maja, "SARDINIA", ["IS"], 400)
+    club.save_destination(maja, "ARI", ["I"], 50)
+
+    claimed = club.claim_box(ana, 2, piles: 9)
+    expect claimed.int_at("piles.size") == 4
+    for at, destinations in [`["SARDINIA"]`, `["ARI"]`, `["REF"]`, `[]`] {
+      expect claimed.json_at("piles.{at}.destinations") == destinations
+    }
+  })
+}
+
 test "of two volunteers who claim a box at once, one gets it" {
   with_club((People { ana, bor, .. }) => {
     rivals = [ana, bor]
