@@ -14,12 +14,15 @@ import ./api/bundles
 import ./api/claims
 import ./api/destinations
 import ./api/reports
+import ./outgoing
 import ./queue
 import ./scheme { Scheme }
+import ./sorting
 import ./state { database, manager_role }
 
-// So what's proved of that function's scheme is true of every one that is made.
+// So what's proved of these two functions is true of every scheme and of every pile that's mailed.
 claim never uses Scheme.new except [queue.claim_box]
+claim never uses outgoing.add_pile except [sorting.report]
 
 fn add_routes(edit router: http.Router<Text>) {
   accounts.add_routes(edit router)

@@ -18,12 +18,14 @@ pub fn add_pile(edit state: State, destination: Str, cards: CardCount) -> List<S
   claim state.bundles.sum_change(old state.bundles, Bundle.cards_inside) == cards
   claim identical(state, State { ..old state, bundles: state.bundles })
   claim only_filled(old state, state)
+  claim are_saved(result, destination, old state, state)
 
   var shares = List<Share>(), left = cards
   while left > 0 {
     invariant shares.sum(share => share.cards) == cards - left
     invariant state.bundles.sum_change(old state.bundles, Bundle.cards_inside) == cards - left
     invariant only_filled(old state, state)
+    invariant are_saved(shares, destination, old state, state)
 
     (number, found) = bundle_to_fill(state, destination)
     var bundle = found
@@ -36,11 +38,25 @@ pub fn add_pile(edit state: State, destination: Str, cards: CardCount) -> List<S
   shares
 }
 
+// Each share names a bundle of that destination, and each bundle grew by just its share.
+spec fn are_saved(shares: [Share], destination: Str, before: State, after: State) -> Bool {
+  shares.all(share => after.bundles.row(share.bundle)?.destination == destination)
+    and every number: BundleNumber {
+      cards_in(after, number) - cards_in(before, number)
+        == shares.sum(share => if share.bundle == number { share.cards } else { 0 })
+    }
+}
+
+pub spec fn cards_in(state: State, number: BundleNumber) -> Int {
+  state.bundles.row(number)?.cards else 0
+}
+
 // Whether all that happened to any bundle is that it was made or filled.
 pub spec fn only_filled(before: State, after: State) -> Bool {
   every number: BundleNumber {
     (was, now) = (before.bundles.row(number), after.bundles.row(number))
-    was == now or (is_filling(was, now) and (was is none or was?.weights == now?.weights))
+    is_same_bundle = was?.destination == now?.destination and was?.weights == now?.weights
+    was == now or (is_filling(was, now) and (was is none or is_same_bundle))
   }
 }
 

@@ -20,6 +20,21 @@ pub Move is Json { tag = :member("to") }
 pub ToBox is Json
 pub ToBundle is Json
 
+pub spec fn Move.cards_from_pile(self, pile: Int) -> Int {
+  match self {
+    :box(to) => if to.pile == pile { to.cards } else { 0 }
+    :bundle(to) => if to.pile == pile { to.cards } else { 0 }
+  }
+}
+
+pub spec fn Move.cards_to_box(self, number: BoxNumber) -> Int {
+  if self is :box(to) and to.number == number { to.cards } else { 0 }
+}
+
+pub spec fn Move.cards_to_bundle(self, number: BundleNumber) -> Int {
+  if self is :bundle(to) and to.number == number { to.cards } else { 0 }
+}
+
 pub type Note = Text where it.size <= 2_000
 pub type Counted = box(BoxNumber) | bundle(BundleNumber)
 

@@ -1,6 +1,6 @@
 // What becomes of the piles that a volunteer reports.
 import error
-import ./bundle { Bundle }
+import ./bundle { Bundle, BundleNumber }
 import ./card_box { BoxNumber, CardBox, CardCount }
 import ./ledger
 import ./outgoing
@@ -14,6 +14,16 @@ import ./state { State }
 pub fn report(edit state: State, number: BoxNumber, counts: [CardCount], note: Note, by: Stamp) {
   claim if succeeds { balances_but_for(old state, state, 0) }
   claim outgoing.only_filled(old state, state)
+
+  // The saved report sends each pile whole to the right place, and that's where its cards are.
+  claim if succeeds {
+    (old state).schemes.row(number) is some(used)
+      and state.reports.row(number) is some(saved)
+      and saved.all(move => is_right(move, number, used.piles, state))
+      and empties_piles(saved, counts)
+      and bundles_follow(saved, old state, state)
+      and boxes_follow(saved, old state, state)
+  }
 
   expected = queue.find(state, number).cards
   scheme = queue.finish(edit state, number, by)
@@ -31,10 +41,16 @@ pub fn report(edit state: State, number: BoxNumber, counts: [CardCount], note: N
   )
   ledger.record(edit state, Difference { of: :box(number), expected, counted, note, by })
 
+  spec emptied = state
   var moves = List<Move>()
   for at, cards in counts {
     invariant balances_but_for(old state, state, counted - counts[..at].sum(count => Int(count)))
     invariant outgoing.only_filled(old state, state)
+    invariant moves.all(move => is_right(move, number, scheme.piles, state))
+    invariant empties_piles(moves, counts[..at])
+    invariant bundles_follow(moves, old state, state)
+    invariant boxes_follow(moves, old state, state)
+    invariant keeps_boxes(emptied, state)
 
     if cards == 0 { continue }
     pile = CountedPile { box: number, number: at + 1, contents: scheme.piles[at], cards }
@@ -53,9 +69,59 @@ spec fn balances_but_for(before: State, after: State, on_table: Int) -> Bool {
     and recorded == boxed + bundled + on_table
 }
 
+// A finished pile joins a bundle of its own destination. A mixed one becomes a box that lists just
+// its destinations, and is held if it has none.
+spec fn is_right(move: Move, sorted: BoxNumber, piles: [Pile], after: State) -> Bool {
+  match move {
+    :bundle(to) => 1 <= to.pile <= piles.size
+      and piles[to.pile - 1] == :finished(to.destination)
+      and after.bundles.row(to.number)?.destination == to.destination
+    :box(to) => 1 <= to.pile <= piles.size
+      and piles[to.pile - 1] is :mixed(listed)
+      and after.boxes.row(to.number) is some(box)
+      and box.from_box == sorted
+      and box.destinations == listed
+      and box.status == if listed.size == 0 { :held } else { :waiting }
+  }
+}
+
+// The moves from each pile add up to its count.
+spec fn empties_piles(moves: [Move], counts: [CardCount]) -> Bool {
+  every pile: Int {
+    moves.sum(move => move.cards_from_pile(pile))
+      == if 1 <= pile <= counts.size { counts[pile - 1] } else { 0 }
+  }
+}
+
+// Each bundle grew by just what was moved to it.
+spec fn bundles_follow(moves: [Move], before: State, after: State) -> Bool {
+  every number: BundleNumber {
+    outgoing.cards_in(after, number) - outgoing.cards_in(before, number)
+      == moves.sum(move => move.cards_to_bundle(number))
+  }
+}
+
+// Each new box has just what was moved to it, and nothing was moved to an older one.
+spec fn boxes_follow(moves: [Move], before: State, after: State) -> Bool {
+  every number: BoxNumber {
+    moves.sum(move => move.cards_to_box(number))
+      == if before.boxes.row(number) is none { after.boxes.row(number)?.cards else 0 } else { 0 }
+  }
+}
+
+spec fn keeps_boxes(before: State, after: State) -> Bool {
+  every number: BoxNumber {
+    before.boxes.row(number) is none or after.boxes.row(number) == before.boxes.row(number)
+  }
+}
+
 data CountedPile { box: BoxNumber, number: Int, contents: Pile, cards: CardCount }
 
 fn put_away(edit state: State, pile: CountedPile, by: Stamp) -> List<Move> {
+  claim bundles_follow(result, old state, state)
+  claim boxes_follow(result, old state, state)
+  claim keeps_boxes(old state, state)
+
   match pile.contents {
     :finished(destination) => {
       shares = outgoing.add_pile(edit state, destination, pile.cards)

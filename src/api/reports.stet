@@ -17,12 +17,16 @@ pub fn add_routes(edit router: http.Router<Text>) {
 data ReportReply is Json { moves: List<Move> }
 
 fn ReportReply.of(state: State, number: BoxNumber) -> ReportReply {
+  claim if succeeds { state.reports.row(number) == result.moves }
+
   ReportReply { moves: error.found(state.reports.get(number)) }
 }
 
 data Report is Json { counts: List<CardCount>, note: Note = "" }
 
 fn report(caller: SignedIn<Text>, request: Request, number: BoxNumber, body: Report) -> Response {
+  claim before sorting.report(_, box, counts, _, _) { box == number and counts == body.counts }
+
   database.write(request, caller, (state, tx) => {
     sorting.report(edit state, number, body.counts, body.note, Stamp.of(tx))
     http.json_of(201, ReportReply.of(state, number))
