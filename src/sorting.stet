@@ -15,6 +15,16 @@ pub fn report(edit state: State, number: BoxNumber, counts: [CardCount], note: N
   claim if succeeds { balances_but_for(old state, state, 0) }
   claim outgoing.only_filled(old state, state)
 
+  // It's accepted just if it's from the box's holder, and has a believable count for each pile.
+  claim succeeds
+    == ((old state).boxes.row(number) is some(box)
+      and box.status is :claimed
+      and box.changed.member_id == by.member_id
+      and (old state).schemes.row(number)?.piles.size == counts.size
+      and counts.sum(count => Int(count)) <= 100_000)
+
+  claim if succeeds { records_difference(number, counts, old state, state) }
+
   // The saved report sends each pile whole to the right place, and that's where its cards are.
   claim if succeeds {
     (old state).schemes.row(number) is some(used)
@@ -67,6 +77,23 @@ spec fn balances_but_for(before: State, after: State, on_table: Int) -> Bool {
     and after.boxes.sum_change(before.boxes, CardBox.cards_inside) is some(boxed)
     and after.bundles.sum_change(before.bundles, Bundle.cards_inside) is some(bundled)
     and recorded == boxed + bundled + on_table
+}
+
+// If the piles don't add up to the box's count, a new difference has both. Otherwise there's none.
+spec fn records_difference(
+  number: BoxNumber,
+  counts: [CardCount],
+  before: State,
+  after: State,
+) -> Bool {
+  box = before.boxes.row(number) else return false
+  total = counts.sum(count => Int(count))
+  if total == box.cards { return identical(after.differences, before.differences) }
+  after.differences.row(before.differences.size() + 1)
+      is some(Difference { of, expected, counted, .. })
+    and of == :box(number)
+    and expected == box.cards
+    and counted == total
 }
 
 // A finished pile joins a bundle of its own destination. A mixed one becomes a box that lists just

@@ -87,6 +87,16 @@ fn State.entry_count(self) -> Int {
   @destinations.all_by(it => it.prefix).count() + @destinations.all_by(it => it.exception).count()
 }
 
+// A held box may be opened up to all destinations, since its cards weren't the expected ones.
+fn has_same_cards(was: CardBox?, now: CardBox?) -> Bool {
+  earlier = was else return true
+  later = now else return false
+  is_requeued = earlier.status is :held and later.destinations is none
+  later.cards == earlier.cards
+    and later.from_box == earlier.from_box
+    and (later.destinations == earlier.destinations or is_requeued)
+}
+
 // Whether a bundle was new or open, lost no card, and took none after it reached mailing weight.
 pub fn is_filling(was: Bundle?, now: Bundle?) -> Bool {
   Bundle { weights, cards, .. } = now else return false
@@ -152,12 +162,35 @@ pub State is saved_state.Stored {
     )
     proved require kept_holder
 
-    destinations_stay = bundles.all_changes(before.bundles, (_, was, now) => {
+    for_caller = boxes.all_changes(before.boxes, (_, _, now) => {
+      now?.holder() is none or now?.holder() == tx.user_id
+    })
+
+    kept_caller = tx.keeps_rule("nobody claims a box in another's name", for_caller)
+    proved require kept_caller
+
+    contents_stay = boxes.all_changes(before.boxes, (_, was, now) => has_same_cards(was, now))
+    kept_contents = tx.keeps_rule("a box keeps its count and its destinations", contents_stay)
+    proved require kept_contents
+
+    only_by_report = boxes.all_changes(before.boxes, (number, was, now) => {
+      now?.status != :sorted or (was?.status == :claimed and reports.has(number))
+    })
+
+    only_of_sorted =
+      reports.all_changes(before.reports, (number, _, _) => boxes.get(number)?.status == :sorted)
+    kept_reports = tx.keeps_rule(
+      "a box is sorted by a report, which ends its claim",
+      only_by_report and only_of_sorted,
+    )
+    proved require kept_reports
+
+    bundles_stay = bundles.all_changes(before.bundles, (_, was, now) => {
       was is none or was?.destination == now?.destination
     })
 
-    kept_destinations = tx.keeps_rule("a bundle keeps its destination for good", destinations_stay)
-    proved require kept_destinations
+    kept_bundles = tx.keeps_rule("a bundle keeps its destination for good", bundles_stay)
+    proved require kept_bundles
 
     new_difference = differences.get(before.differences.size() + 1)
     filled_in_order = bundles.all_changes(before.bundles, (number, was, now) => {
@@ -178,6 +211,11 @@ pub State is saved_state.Stored {
     schemes_stay = schemes.all_changes(before.schemes, (_, was, now) => was is none or now is none)
     kept_schemes = tx.keeps_rule("a scheme is never replaced", schemes_stay)
     proved require kept_schemes
+
+    // Schemes, boxes and bundles name them.
+    none_removed = destinations.all_changes(before.destinations, (_, _, now) => now is not none)
+    kept_destinations = tx.keeps_rule("a destination is never removed", none_removed)
+    proved require kept_destinations
 
     tx.guard_rule(
       "destinations are limited",

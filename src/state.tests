@@ -15,6 +15,8 @@ fn State.put_box(edit self, number: BoxNumber, status: Status, by: Str) {
   } else {
     @schemes.remove(number)
   }
+
+  if status is :sorted { @reports.put(number, []) }
 }
 
 fn State.put_bundle(edit self, number: BundleNumber, cards: CardCount) {
@@ -25,22 +27,34 @@ fn difference(of: Counted, expected: CardCount, counted: CardCount) -> Differenc
   Difference { of, expected, counted, note: "", by: stamp("ana") }
 }
 
-// Box 1 is sorted, and Ana has claimed box 2. Bundle 1 is closed, and bundle 2 is open, with room
-// for 657 more cards. Maja is a manager.
-fn is_allowed(user_id: Str, make_edit: fn(edit State)) -> Bool {
+// Box 1 is sorted, Ana has claimed box 2, box 3 is waiting and box 4 is held. Bundle 1 is closed,
+// and bundle 2 is open, with room for 657 more cards. Maja is a manager.
+fn broken_rule(user_id: Str, make_edit: fn(edit State)) -> Text? {
   var before = State {}
-  before.put_box(1, :sorted, "ana")
-  before.put_box(2, :claimed, "ana")
+  before.put_destination(0, 0)
+  for at, status in [Status.sorted, :claimed, :waiting, :held] {
+    before.put_box(at + 1, status, "ana")
+    _ = before.boxes.update(at + 1, box => if at >= 2 { box.destinations = ["DARC"] })
+  }
+
   before.put_bundle(1, 667)
   before.put_bundle(2, 10)
-  before.reports.put(1, [])
   before.differences.put(1, difference(:box(1), 700, 677))
 
   role = if user_id == "maja" { manager_role } else { 0 }
   var after = copy before, tx = saved_state.fake_tx(user_id, Moment.epoch(), role)
   make_edit(edit after)
   saved_state.run_rules(before, after, edit tx)
-  tx.broken_rule is none
+  tx.broken_rule.map(broken => "{broken.text()}")
+}
+
+fn is_allowed(user_id: Str, make_edit: fn(edit State)) -> Bool {
+  broken_rule(user_id, make_edit) is none
+}
+
+// It's given some words from the rule's name, so that another rule can't stand in for a lost one.
+fn breaks(rule: Str, user_id: Str, make_edit: fn(edit State)) -> Bool {
+  broken_rule(user_id, make_edit) is some(name) and name.contains(rule)
 }
 
 test "a split balances only with the right difference" {
@@ -57,12 +71,16 @@ test "a split balances only with the right difference" {
 }
 
 test "a record is never changed or removed" {
-  expect not is_allowed("maja", state => state.differences.put(1, difference(:box(2), 700, 677)))
-  expect not is_allowed("maja", state => state.reports.remove(1))
+  expect breaks(
+    "a record",
+    "maja",
+    state => state.differences.put(1, difference(:box(2), 700, 677)),
+  )
+  expect breaks("a record", "maja", state => state.reports.remove(1))
 }
 
 test "a sorted box can't be queued again, even with a difference to cover it" {
-  expect not is_allowed("maja", state => {
+  expect breaks("stays so", "maja", state => {
     state.put_box(1, :waiting, "maja")
     state.differences.put(2, difference(:box(1), 0, 700))
   })
@@ -70,8 +88,42 @@ test "a sorted box can't be queued again, even with a difference to cover it" {
 
 test "only its holder changes a claimed box, though a manager may free it" {
   expect is_allowed(each("ana", "maja"), state => state.put_box(2, :waiting, "ana"))
-  expect not is_allowed("bor", state => state.put_box(2, :waiting, "bor"))
-  expect not is_allowed("maja", state => state.put_box(2, :claimed, "maja"))
+  expect breaks("only its holder", "bor", state => state.put_box(2, :waiting, "bor"))
+  expect breaks("only its holder", "maja", state => state.put_box(2, :claimed, "maja"))
+}
+
+test "nobody claims a box in another's name" {
+  expect breaks("another's name", each("bor", "maja"), state => state.put_box(5, :claimed, "ana"))
+}
+
+test "a box keeps its count and its destinations, unless it's held and is opened up to all" {
+  expect is_allowed("maja", state => {
+    _ = state.boxes.update(4, box => { box.destinations = none })
+  })
+
+  (number, destinations): (Int, List<Text>?) =
+    each((3, none), (3, some(["ARI"])), (4, some(["ARI"])))
+  expect breaks("keeps its count", "maja", state => {
+    _ = state.boxes.update(number, box => { box.destinations = destinations })
+  })
+
+  expect breaks("keeps its count", "maja", state => {
+    _ = state.boxes.update(number, box => { box.cards += 1 })
+  })
+
+  expect breaks("keeps its count", "maja", state => state.boxes.remove(number))
+}
+
+test "a box is sorted only if it was claimed, and then has a report" {
+  expect breaks("by a report", "ana", state => state.reports.put(each(2, 3, 5), []))
+
+  (number, has_report) = each((2, false), (3, true))
+  expect breaks("by a report", "ana", state => {
+    _ = state.boxes.update(number, box => { box.status = :sorted })
+    state.schemes.remove(number)
+    state.differences.put(2, difference(:box(number), 700, 0))
+    if has_report { state.reports.put(number, []) }
+  })
 }
 
 test "only a recount changes a closed bundle" {
@@ -85,12 +137,12 @@ test "only a recount changes a closed bundle" {
 }
 
 test "a recount changes only the count, and records both the old one and the new" {
-  expect not is_allowed("maja", state => {
+  expect breaks("only fills", "maja", state => {
     state.put_bundle(1, 670)
     state.differences.put(2, difference(:bundle(1), 0, 3))
   })
 
-  expect not is_allowed("maja", state => {
+  expect breaks("only fills", "maja", state => {
     state.bundles.put(1, Bundle { destination: "DARC", weights: heavier, cards: 670 })
     state.differences.put(2, difference(:bundle(1), 667, 670))
   })
@@ -108,11 +160,11 @@ test "only an open bundle is given new weights" {
 }
 
 test "a bundle keeps its destination, and isn't removed" {
-  expect not is_allowed("maja", state => {
+  expect breaks("its destination for good", "maja", state => {
     _ = state.bundles.update(each(1, 2), bundle => { bundle.destination = "ARI" })
   })
 
-  expect not is_allowed("maja", state => {
+  expect breaks("its destination for good", "maja", state => {
     state.bundles.remove(2)
     state.put_bundle(3, 10)
   })
@@ -130,32 +182,37 @@ test "a bundle, open or new, takes no card after the one that closes it" {
 }
 
 test "no card leaves an open bundle for another" {
-  expect not is_allowed("maja", state => {
+  expect breaks("only fills", "maja", state => {
     state.put_bundle(2, 9)
     state.put_bundle(3, 1)
   })
 }
 
 test "a box has a scheme while it's claimed" {
-  expect is_allowed("bor", state => state.put_box(3, :claimed, "bor"))
-  expect not is_allowed("bor", state => {
-    state.put_box(3, :claimed, "bor")
-    state.schemes.remove(3)
+  expect is_allowed("bor", state => state.put_box(5, :claimed, "bor"))
+  expect breaks("exactly while", "bor", state => {
+    state.put_box(5, :claimed, "bor")
+    state.schemes.remove(5)
   })
 }
 
 test "a claimed box's scheme isn't replaced or removed, even by its holder" {
   user_id = each("ana", "bor", "maja")
-  expect not is_allowed(
+  expect breaks(
+    "never replaced",
     user_id,
     state => state.schemes.put(2, Scheme([], Map.of_pairs([("ARI", 1)]), 2)),
   )
-  expect not is_allowed(user_id, state => state.schemes.remove(2))
+  expect breaks("exactly while", user_id, state => state.schemes.remove(2))
 }
 
 test "a box that isn't claimed has no scheme" {
-  expect not is_allowed("ana", state => state.schemes.put(each(1, 3), Scheme([], Map(), 2)))
-  expect not is_allowed("ana", state => {
+  expect breaks(
+    "exactly while",
+    "ana",
+    state => state.schemes.put(each(1, 3, 5), Scheme([], Map(), 2)),
+  )
+  expect breaks("exactly while", "ana", state => {
     state.put_box(2, :waiting, "ana")
     state.schemes.put(2, Scheme([], Map(), 2))
   })
@@ -174,9 +231,17 @@ fn State.put_destination(edit self, number: Int, signs: Int) {
   @destinations.put("D{number}", destination)
 }
 
+test "a destination is never removed" {
+  expect breaks("never removed", "maja", state => state.destinations.remove("D0"))
+}
+
 test "destinations, prefixes and exceptions are limited" {
   expect is_allowed("maja", state => for i in 0..500 { state.put_destination(i, 1) })
-  expect not is_allowed("maja", state => for i in 0..501 { state.put_destination(i, 1) })
+  expect breaks(
+    "500 destinations",
+    "maja",
+    state => for i in 0..501 { state.put_destination(i, 1) },
+  )
   expect is_allowed("maja", state => state.put_destination(1, 10_000))
-  expect not is_allowed("maja", state => state.put_destination(1, 10_001))
+  expect breaks("20,000 prefixes", "maja", state => state.put_destination(1, 10_001))
 }
