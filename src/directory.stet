@@ -20,6 +20,15 @@ pub fn Entry.covers(self, call: CallSign) -> Bool {
   }
 }
 
+// No prefix or exception is given to two destinations.
+pub spec fn is_unambiguous(entries: [Entry]) -> Bool {
+  every one in entries {
+    every other in entries {
+      if one.kind == other.kind and one.sign == other.sign { one.destination == other.destination }
+    }
+  }
+}
+
 // Returns the entry that decides where a call sign goes.
 pub fn look_up(entries: [Entry], call: CallSign) -> Entry? {
   claim (result is none) == every entry in entries { not entry.covers(call) }

@@ -4,7 +4,8 @@ import server/http { Request, Response, SignedIn }
 import server/verbs { Verbs }
 import ../call_sign { CallSign }
 import ../card_box { BoxNumber }
-import ../labels
+import ../directory
+import ../labels { Label }
 import ../planner { TableSize }
 import ../queue
 import ../scheme { Scheme }
@@ -27,10 +28,31 @@ data PileReply is Json {
   takes_all_others: Bool,
 }
 
+spec fn PileReply.label(self) -> Label { Label { prefixes: @prefixes, exceptions: @exceptions } }
+
 data SchemeReply is Json { piles: List<PileReply> }
 
 fn SchemeReply.of(scheme: Scheme) -> SchemeReply {
   claim result.piles.size == scheme.piles.size
+  claim every at, sent in result.piles {
+    sent.pile == at + 1
+      and sent.takes_all_others == (at == scheme.piles.size - 1)
+      and scheme.piles[at]
+        == if sent.is_finished {
+          :finished(sent.destinations[0])
+        } else {
+          :mixed(sent.destinations)
+        }
+  }
+
+  // The labels that are sent lead each call sign to the scheme's pile, and to no other.
+  claim if directory.is_unambiguous(scheme.entries) {
+    every call: CallSign {
+      every at: Int {
+        labels.lead_to(result.piles.map(PileReply.label), call, at) == (at == scheme.pile_for(call))
+      }
+    }
+  }
 
   pile_labels = labels.for_scheme(scheme)
   piles = List.filled_by(scheme.piles.size, at => PileReply {
@@ -42,6 +64,7 @@ fn SchemeReply.of(scheme: Scheme) -> SchemeReply {
     takes_all_others: at == scheme.piles.size - 1,
   })
 
+  prove piles.map(PileReply.label) == pile_labels
   SchemeReply { piles }
 }
 
