@@ -3,9 +3,10 @@
 import server/saved_state { Tx }
 import server/store
 import ./bundle { Bundle, BundleNumber }
+import ./call_sign { CallSign }
 import ./card_box { BoxNumber, CardBox }
 import ./destination { Destination }
-import ./directory { Entry }
+import ./directory { Entry, Kind }
 import ./records { Difference, Move }
 import ./scheme { Scheme }
 
@@ -13,6 +14,14 @@ pub data DestinationIndexes { prefix: store.Index<Text>, exception: store.Index<
 
 pub DestinationIndexes is store.Indexes<Text, Destination> {
   fn add_keys(edit self, _code: Text, destination: Destination) {
+    claim every sign: CallSign {
+      if destination.prefixes.has(sign) { @prefix.has(Text(sign)) }
+    }
+
+    claim every sign: CallSign {
+      if destination.exceptions.has(sign) { @exception.has(Text(sign)) }
+    }
+
     for prefix in destination.prefixes { @prefix.add_unique(Text(prefix)) }
     for call in destination.exceptions { @exception.add_unique(Text(call)) }
   }
@@ -83,6 +92,18 @@ pub spec fn State.lists(self, entry: Entry) -> Bool {
   @destinations.row(entry.destination) is some(destination) and destination.lists(entry)
 }
 
+// The destinations that have a prefix or an exception.
+pub fn State.owners(self, kind: Kind, sign: CallSign) -> List<Text> {
+  claim every destination: Text {
+    if @lists(Entry { kind, sign, destination }) { result.has(destination) }
+  }
+
+  match kind {
+    :prefix => @destinations.all_with_key(it => it.prefix, Text(sign)).keys()
+    :exception => @destinations.all_with_key(it => it.exception, Text(sign)).keys()
+  }
+}
+
 fn State.entry_count(self) -> Int {
   @destinations.all_by(it => it.prefix).count() + @destinations.all_by(it => it.exception).count()
 }
@@ -116,14 +137,36 @@ fn State.scheme_suits_box(self, number: BoxNumber) -> Bool {
   @schemes.has(number) == (@boxes.get(number)?.status == :claimed)
 }
 
-// What's true of all the rows, in a new store and after every change.
-spec fn State.is_valid(self) -> Bool {
+// These three are proved of all the rows, in a new store and after every change.
+spec fn State.has_schemes_of_claimed(self) -> Bool {
   every number: BoxNumber {
     (@schemes.row(number) is not none) == (@boxes.row(number)?.status == :claimed)
   }
 }
 
-pub proof fn new_state_is_valid() { claim State {}.is_valid() }
+// No prefix or exception has two destinations.
+spec fn State.is_unambiguous(self) -> Bool {
+  every one: Entry {
+    every other: Entry {
+      if @lists(one) and @lists(other) and one.kind == other.kind and one.sign == other.sign {
+        one.destination == other.destination
+      }
+    }
+  }
+}
+
+// Nor has one in a scheme's copy of the directory.
+spec fn State.has_unambiguous_schemes(self) -> Bool {
+  every number: BoxNumber {
+    if @schemes.row(number) is some(scheme) { directory.is_unambiguous(scheme.entries) }
+  }
+}
+
+pub proof fn new_state_is_valid() {
+  claim State {}.has_schemes_of_claimed()
+  claim State {}.is_unambiguous()
+  claim State {}.has_unambiguous_schemes()
+}
 
 pub State is saved_state.Stored {
   keeps_members = true
@@ -231,8 +274,12 @@ pub State is saved_state.Stored {
     )
 
     if not tx.skips_proof {
-      proved require if before.is_valid() { after.is_valid() }
-      proved require if before.is_valid() { has_schemes }
+      proved require if before.has_schemes_of_claimed() { after.has_schemes_of_claimed() }
+      proved require if before.has_schemes_of_claimed() { has_schemes }
+      proved require if before.is_unambiguous() { after.is_unambiguous() }
+      proved require if before.is_unambiguous() and before.has_unambiguous_schemes() {
+        after.has_unambiguous_schemes()
+      }
     }
   }
 }

@@ -6,9 +6,9 @@ import server/verbs { Verbs }
 import ../bundle { CardMilligrams, MailingGrams, Weights, usual_weights }
 import ../call_sign { CallSign }
 import ../destination { Code, Destination, Name, Volume }
-import ../directory
+import ../directory { Entry, Kind }
 import ../outgoing
-import ../state { database }
+import ../state { State, database }
 import ./paging { Page, Paging }
 
 pub fn add_routes(edit router: http.Router<Text>) {
@@ -38,6 +38,9 @@ fn DestinationBody.of(destination: Destination) -> DestinationBody {
 }
 
 fn DestinationBody.to_destination(self) -> Destination {
+  claim every sign: CallSign { result.prefixes.has(sign) == @prefixes.has(sign) }
+  claim every sign: CallSign { result.exceptions.has(sign) == @exceptions.has(sign) }
+
   Destination {
     name: @name,
     prefixes: Set.of(@prefixes).keys().sorted(),
@@ -67,32 +70,39 @@ fn show(_: SignedIn<Text>, code: Code) -> DestinationBody {
 fn save(caller: Staff<Text>, request: Request, code: Str, body: DestinationBody) -> Response {
   // A Code parameter would answer 404, which doesn't help someone who is choosing a new code.
   _ = error.check_field("code", Code.of(code), "must be 1 to 32 capital letters, digits or hyphens")
-  destination = body.to_destination()
   database.write(request, caller, (state, _) => {
-    check_free(
-      code,
-      "prefixes",
-      body.prefixes,
-      sign => state.destinations.all_with_key(it => it.prefix, sign).keys(),
-    )
-    check_free(
-      code,
-      "exceptions",
-      body.exceptions,
-      sign => state.destinations.all_with_key(it => it.exception, sign).keys(),
-    )
+    check_free(state, code, :prefix, "prefixes", body.prefixes)
+    check_free(state, code, :exception, "exceptions", body.exceptions)
 
+    destination = body.to_destination()
     status: u16 = if state.destinations.has(code) { 200 } else { 201 }
-    state.destinations.put(code, destination)
-    outgoing.reweigh(edit state, code, destination.weights)
+    put(edit state, code, destination)
     http.json_of(status, DestinationBody.of(destination))
   })
 }
 
+fn put(edit state: State, code: Str, destination: Destination) {
+  claim every entry: Entry {
+    state.lists(entry)
+      == if entry.destination == code { destination.lists(entry) } else { (old state).lists(entry) }
+  }
+
+  state.destinations.put(code, destination)
+  outgoing.reweigh(edit state, code, destination.weights)
+}
+
 // The indexes would refuse a sign that another destination has, but without saying which it is.
-fn check_free(code: Str, field: Str, signs: [CallSign], owners: fn(Text) -> List<Text>) {
+fn check_free(state: State, code: Str, kind: Kind, field: Str, signs: [CallSign]) {
+  claim if succeeds {
+    every entry: Entry {
+      if state.lists(entry) and entry.kind == kind and signs.has(entry.sign) {
+        entry.destination == code
+      }
+    }
+  }
+
   for at, sign in signs {
-    if owners(Text(sign)).any(owner => owner != code) {
+    if state.owners(kind, sign).any(owner => owner != code) {
       taken = error.conflict("belongs to another destination", code: "taken")
       fail error.with_field(taken, "{field}[{at}]")
     }
@@ -100,7 +110,7 @@ fn check_free(code: Str, field: Str, signs: [CallSign], owners: fn(Text) -> List
 }
 
 data Lookup is http.Query { call: CallSign }
-data LookupReply is Json { destination: Text, by: directory.Kind, matched: CallSign }
+data LookupReply is Json { destination: Text, by: Kind, matched: CallSign }
 
 fn look_up(_: SignedIn<Text>, request: Request, wanted: Lookup) -> LookupReply {
   database.read(request, state => {
