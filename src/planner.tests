@@ -1,3 +1,5 @@
+import random
+
 // Sorts a box to the end, with a new plan for each mixed pile, and counts the cards picked up.
 fn handling_by_plan(volumes: [Int], table_size: TableSize) -> Int {
   if volumes.is_empty() { return 0 }
@@ -28,6 +30,38 @@ fn least_possible(volumes: [Int], table_size: Int, edit known: Map<List<Int>, In
   best
 }
 
+// The same answer for a club's sizes. The planner works forward from the sack, so this works back
+// from the last pass, and asks how few boxes could have made each pass's piles.
+pub fn least_working_back(volumes: [Int], table_size: Int) -> Int {
+  var known = Map<(Int, Int), Int>()
+  handling_before(volumes.sorted(), table_size, 0, 0, edit known)
+}
+
+// The least handling in the earlier passes, if the later ones start with `boxes` boxes, and finish
+// the `placed` quietest destinations.
+fn handling_before(
+  quietest_first: [Int],
+  table_size: Int,
+  placed: Int,
+  boxes: Int,
+  edit known: Map<(Int, Int), Int>,
+) -> Int {
+  if placed == quietest_first.size and boxes <= 1 { return 0 }
+  if known.get((placed, boxes)) is some(least) { return least }
+
+  var best = Int.max_value(), cards = quietest_first[..placed].sum()
+  for finished in 0..=quietest_first.size - placed {
+    if finished > 0 { cards += quietest_first[placed + finished - 1] }
+    if finished == 0 and boxes <= 1 { continue }  // That pass would do nothing.
+    needed = max((finished + boxes).ceil_div(table_size), finished.ceil_div(table_size - 1))
+    earlier = handling_before(quietest_first, table_size, placed + finished, needed, edit known)
+    best = min(best, cards + earlier)
+  }
+
+  known[(placed, boxes)] = best
+  best
+}
+
 type Volume = Int where 1 <= it <= 1_000_000_000
 type FewVolumes = List<Volume> where it.size <= 6
 type SmallTable = Int where 2 <= it <= 4
@@ -39,7 +73,9 @@ fn busiest_first(volumes: [Volume]) -> List<Int> {
 test "no way of sorting handles fewer cards" (few: FewVolumes, table_size: SmallTable) {
   volumes = busiest_first(few)
   var known = Map<List<Int>, Int>()
-  expect handling_by_plan(volumes, table_size) == least_possible(volumes, table_size, edit known)
+  least = least_possible(volumes, table_size, edit known)
+  expect handling_by_plan(volumes, table_size) == least
+  expect least_working_back(volumes, table_size) == least
 }
 
 test "nor does any for eight destinations, however their volumes fall" {
@@ -50,7 +86,44 @@ test "nor does any for eight destinations, however their volumes fall" {
   )
   table_size = each(2, 3)
   var known = Map<List<Int>, Int>()
-  expect handling_by_plan(volumes, table_size) == least_possible(volumes, table_size, edit known)
+  least = least_possible(volumes, table_size, edit known)
+  expect handling_by_plan(volumes, table_size) == least
+  expect least_working_back(volumes, table_size) == least
+}
+
+type Shape = all_equal | one_giant | long_tail | steep | few_sizes | uniform
+
+fn Shape.volumes(self, count: Size, seed: u64) -> List<Int> {
+  var rng = random.new(seed)
+  volumes = List.filled_by(count, rank => match self {
+    :all_equal => 100
+    :one_giant => if rank == 0 { 1_000_000_000 } else { 1 }
+    :long_tail => 20_000 / (rank + 1) + rng.below(20)
+    :steep => max(1_000_000_000 >> rng.below(40), 1)
+    :few_sizes => 10.pow(rng.below(4))
+    :uniform => 1 + rng.below(1_000)
+  })
+
+  volumes.sorted().reversed()
+}
+
+test "nor does any at either end of a club's sizes" {
+  volumes = each(Shape.all).volumes(each(80, 200), 1)
+  table_size = each(6, 24)
+  expect handling_by_plan(volumes, table_size) == least_working_back(volumes, table_size)
+}
+
+type ClubDestinations = Int where 80 <= it <= 200
+type ClubTable = Int where 6 <= it <= 24
+
+test "nor does any between those" (
+  shape: Shape,
+  count: ClubDestinations,
+  table_size: ClubTable,
+  seed: u64,
+) {
+  volumes = shape.volumes(count, seed)
+  expect handling_by_plan(volumes, table_size) == least_working_back(volumes, table_size)
 }
 
 test "every mixed pile has fewer destinations than its box" (
