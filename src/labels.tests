@@ -7,7 +7,7 @@ fn all_signs() -> List<CallSign> {
 }
 
 // The piles that a volunteer could choose by the labels alone.
-fn piles_by_reading(labels: [Label], call: CallSign) -> List<Int> {
+pub fn piles_by_reading(labels: [Label], call: CallSign) -> List<Int> {
   positions = List.filled_by(labels.size, at => Int(at))
   by_exception = positions.filter(at => labels[at].exceptions.has(call))
   if not by_exception.is_empty() { return by_exception }

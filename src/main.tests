@@ -6,16 +6,28 @@ import server/access_test { Customer }
 import server/request_search
 import server/scenarios { Reply, TestClient }
 import ./api/club { People, with_club, with_server }
+import ./call_sign { CallSign }
+import ./labels { Label }
 
 with scenarios
 
-// Sorts a box of real cards by asking where each one goes.
+fn labels_in(scheme: Reply) -> List<Label> {
+  List.filled_by(scheme.int_at("piles.size"), at => Label {
+    prefixes: json.decode<List<CallSign>>(scheme.json_at("piles.{at}.prefixes")),
+    exceptions: json.decode<List<CallSign>>(scheme.json_at("piles.{at}.exceptions")),
+  })
+}
+
+// Sorts a box of real cards by the labels in the reply, which have to agree with a lookup.
 fn lay_piles(member: TestClient, number: Int, cards: [Text], table_size: Int) -> List<List<Text>> {
-  pile_count = club.claim_box(member, number, table_size).int_at("piles.size")
+  scheme = club.claim_box(member, number, table_size)
+  pile_count = scheme.int_at("piles.size")
   expect pile_count <= table_size
   var piles = List.filled(pile_count, List<Text>())
   for call in cards {
-    piles[member.get("/boxes/{number}/lookup?call={call}").int_at("pile") - 1].push(call)
+    pile = member.get("/boxes/{number}/lookup?call={call}").int_at("pile") - 1
+    expect labels.piles_by_reading(labels_in(scheme), CallSign(call)) == [pile]
+    piles[pile].push(call)
   }
 
   piles
