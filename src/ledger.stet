@@ -1,5 +1,7 @@
 // The account of every card that the club has received.
 import json { Json }
+import ./bundle { Bundle }
+import ./card_box { CardBox }
 import ./records { Difference }
 import ./state { State }
 
@@ -25,8 +27,27 @@ pub Balance is Json
 
 // It's added up from the rows each time, so that there's no running total that could drift.
 pub fn balance(state: State) -> Balance {
+  claim result.received == state.boxes.sum(CardBox.cards_received)
+  claim result.extra - result.missing == state.differences.sum(Difference.extra_cards)
+  claim result.in_boxes + result.written_off == state.boxes.sum(CardBox.cards_inside)
+  claim result.in_open_bundles + result.in_closed_bundles == state.bundles.sum(Bundle.cards_inside)
+  claim if state.is_balanced() {
+    result.received + result.extra - result.missing
+      == result.in_boxes + result.written_off + result.in_open_bundles + result.in_closed_bundles
+  }
+
   var totals = Balance {}
+  spec var boxes_left = state.boxes.contents()
   for row in state.boxes.all() {
+    invariant boxes_left == _rest.rows_left()
+    invariant totals.received + total(boxes_left, CardBox.cards_received)
+      == state.boxes.sum(CardBox.cards_received)
+    invariant totals.in_boxes + totals.written_off + total(boxes_left, CardBox.cards_inside)
+      == state.boxes.sum(CardBox.cards_inside)
+
+    proof take_row(boxes_left, row.key(), CardBox.cards_received)
+    proof take_row(boxes_left, row.key(), CardBox.cards_inside)
+    spec boxes_left = boxes_left.without(row.key())
     box = row.value()
     totals.received += box.cards_received()
     match box.status {
@@ -36,7 +57,16 @@ pub fn balance(state: State) -> Balance {
     }
   }
 
+  spec var bundles_left = state.bundles.contents()
   for row in state.bundles.all() {
+    invariant bundles_left == _rest.rows_left()
+    invariant totals.in_open_bundles
+        + totals.in_closed_bundles
+        + total(bundles_left, Bundle.cards_inside)
+      == state.bundles.sum(Bundle.cards_inside)
+
+    proof take_row(bundles_left, row.key(), Bundle.cards_inside)
+    spec bundles_left = bundles_left.without(row.key())
     bundle = row.value()
     match bundle.status() {
       :open => totals.in_open_bundles += bundle.cards
@@ -44,10 +74,28 @@ pub fn balance(state: State) -> Balance {
     }
   }
 
+  spec var differences_left = state.differences.contents()
   for row in state.differences.all() {
+    invariant differences_left == _rest.rows_left()
+    invariant totals.extra - totals.missing + total(differences_left, Difference.extra_cards)
+      == state.differences.sum(Difference.extra_cards)
+
+    proof take_row(differences_left, row.key(), Difference.extra_cards)
+    spec differences_left = differences_left.without(row.key())
     extra = row.value().extra_cards()
     if extra > 0 { totals.extra += extra } else { totals.missing -= extra }
   }
 
   totals
+}
+
+// The sum over the rows that a walk has still to visit.
+spec fn total<V>(rows: SpecMap<Int, V>, amount: fn(V) -> Int) -> Int {
+  rows.entry_list().sum(row => amount(row.value))
+}
+
+proof fn take_row<V>(rows: SpecMap<Int, V>, key: Int, amount: fn(V) -> Int) {
+  claim if rows.get(key) is some(row) {
+    total(rows.without(key), amount) == total(rows, amount) - amount(row)
+  }
 }

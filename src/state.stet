@@ -137,7 +137,12 @@ fn State.scheme_suits_box(self, number: BoxNumber) -> Bool {
   @schemes.has(number) == (@boxes.get(number)?.status == :claimed)
 }
 
-// These three are proved of all the rows, in a new store and after every change.
+// These four are proved of all the rows, in a new store and after every change.
+pub spec fn State.is_balanced(self) -> Bool {
+  @boxes.sum(CardBox.cards_received) + @differences.sum(Difference.extra_cards)
+    == @boxes.sum(CardBox.cards_inside) + @bundles.sum(Bundle.cards_inside)
+}
+
 spec fn State.has_schemes_of_claimed(self) -> Bool {
   every number: BoxNumber {
     (@schemes.row(number) is not none) == (@boxes.row(number)?.status == :claimed)
@@ -163,6 +168,7 @@ spec fn State.has_unambiguous_schemes(self) -> Bool {
 }
 
 pub proof fn new_state_is_valid() {
+  claim State {}.is_balanced()
   claim State {}.has_schemes_of_claimed()
   claim State {}.is_unambiguous()
   claim State {}.has_unambiguous_schemes()
@@ -274,6 +280,7 @@ pub State is saved_state.Stored {
     )
 
     if not tx.skips_proof {
+      proved require if before.is_balanced() { after.is_balanced() }
       proved require if before.has_schemes_of_claimed() { after.has_schemes_of_claimed() }
       proved require if before.has_schemes_of_claimed() { has_schemes }
       proved require if before.is_unambiguous() { after.is_unambiguous() }
