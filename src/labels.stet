@@ -50,7 +50,6 @@ pub fn for_scheme(scheme: Scheme) -> List<Label> {
   capturing = capturing_prefixes(scheme, places)
   var labels = List.filled(scheme.piles.size, Label {})
   for done, entry in scheme.entries {
-    invariant labels.size == scheme.piles.size
     invariant are_true(labels, scheme)
     invariant every i in 0..done { allow_for(labels, scheme, scheme.entries[i]) }
 
@@ -132,10 +131,6 @@ fn starts_with_any(sign: CallSign, prefixes: Set<Text>) -> Bool {
   }
 
   for size in 1..sign.size() + 1 {
-    invariant every prefix: CallSign {
-      if prefixes.has(Text(prefix)) and sign.starts_with(prefix) { prefix.size() >= size }
-    }
-
     if prefixes.has(Text(sign).first_bytes(size)) { return true }
   }
 

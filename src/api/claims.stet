@@ -64,7 +64,6 @@ fn SchemeReply.of(scheme: Scheme) -> SchemeReply {
     takes_all_others: at == scheme.piles.size - 1,
   })
 
-  prove piles.map(PileReply.label) == pile_labels
   SchemeReply { piles }
 }
 

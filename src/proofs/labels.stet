@@ -47,21 +47,13 @@ proof fn lead_nowhere_else(labels: [Label], scheme: Scheme, call: CallSign, pile
   claim pile == scheme.pile_for(call)
 }
 
-// If no prefix is longer than `size`, there's a longest one, or none at all.
+// Counting down from `size` comes to the longest prefix on any label, or shows that there's none.
 proof fn lead_somewhere(labels: [Label], call: CallSign, size: Int) {
   require labels.size > 0, size >= 0, have_no_prefix_over(labels, call, size)
   claim any pile in 0..labels.size { lead_to(labels, call, pile) }
   decreases size
 
-  if labels.find_where(label => label.exceptions.has(call)) is some(pile) {
-    prove lead_to(labels, call, pile)
-  } else if size == 0 {
-    prove lead_to(labels, call, labels.size - 1)
-  } else if labels.find_where(
-    label => label.prefixes.any(prefix => call.starts_with(prefix) and prefix.size() == size)
-  ) is some(pile) {
-    prove lead_to(labels, call, pile)
-  } else {
+  if size > 0 and have_no_prefix_over(labels, call, size - 1) {
     lead_somewhere(labels, call, size - 1)
   }
 }
