@@ -54,3 +54,13 @@ test "a destination's new weights apply to its open bundles" {
     expect ana.get("/bundles/1").int_at("mailing_grams") == 2_000
   })
 }
+
+test "a bundle that a recount opens again still has the weights that it closed with" {
+  with_club((People { maja, ana, .. }) => {
+    _ = club.sort(ana, 1, [667, 333])
+    lighter = `{"name":"Germany","prefixes":["DL"],"expected_cards":9,"mailing_grams":132}`
+    expect maja.put("/destinations/DARC", lighter).status() == 200
+    reopened = maja.post("/bundles/1/recount", `{"cards":660}`)
+    expect reopened.text_at("status") == "open" and reopened.int_at("mailing_grams") == 2_000
+  })
+}
