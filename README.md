@@ -61,28 +61,60 @@ send the same `Idempotency-Key` header. NOTES.md has the finer rules and the lim
 
 ## How sure it is
 
-Proved, given that the store works as documented:
-- A lookup finds a prefix or an exception whenever one covers the call sign. An exception wins, and
-  otherwise the longest prefix.
-- A scheme has each destination that it was made for in exactly one pile. A call sign goes to its
-  destination's pile, or else to the last, which is never a finished one. So a finished pile is
-  given only its own destination's cards.
-- A scheme has no more piles than the table holds.
-- If a destination has a pile of its own, so does every busier one in that scheme.
-- Every saved change keeps the cards received, with the recorded differences, equal to those in
-  boxes (written off or not) and bundles. No report or difference is ever changed or removed.
-- Only its holder changes a claimed box, though a manager may put it back. A box that's sorted or
-  written off never changes again.
-- A bundle is closed exactly when it has reached its mailing weight, and filling it stops at the card
-  that does so.
+The numbers are those of the rules in NOTES.md. The proofs take it that the store works as
+documented. They don't show that a request never panics, which would save nothing.
 
-Checked on every change: a prefix or an exception has one destination, only a recount changes a
-closed bundle, and a box has a scheme while it's claimed.
+Proved of a claim and its scheme:
+- (1) A lookup finds a prefix or an exception whenever one covers the call sign. An exception wins,
+  and otherwise the longest prefix.
+- (1) The saved scheme has all of the manager's prefixes and exceptions at that moment. Each of the
+  box's destinations that isn't retired is in exactly one pile, and no other is in any.
+- (1, 2) A call sign goes to its destination's pile, or else to the last, which is never a finished
+  one. So a finished pile is given only its own destination's cards.
+- (1, 2) The labels in the reply lead each call sign to that pile and to no other, for a volunteer
+  who looks for an exception, then for the longest prefix, and otherwise takes the last pile.
+- (3) The scheme has no more piles than the request says that the table holds.
+- (4) If a destination has a pile of its own, so does every one in the box that the manager expects
+  more cards for.
+- (6) A member's claim is accepted just if the box is waiting and they aren't at their limit of
+  claims.
+
+Proved of a report:
+- (6) It's accepted just if it comes from the box's holder, and has a count for each pile, with
+  100,000 cards or fewer in all.
+- (2) A finished pile joins bundles of its own destination. A mixed one becomes a new box that lists
+  that pile's destinations, and is held if there are none.
+- (5) The saved report accounts for each pile's whole count, and each bundle and new box gains just
+  what the report says. If the total isn't the box's count, a difference is recorded with both.
+
+Proved of every change that any route saves:
+- (1) No prefix or exception has two destinations, and no destination is removed.
+- (5) The cards received, with the recorded differences, equal those in boxes (written off or not)
+  and bundles, so the sums in `/balance` add up. No report or difference is changed or removed.
+- (5) A box keeps its count and its destinations, though a held one may be opened up to all.
+- (6) Nobody claims a box in another's name. Only its holder changes a claimed box, though a manager
+  may put it back. A box has a scheme exactly while it's claimed, and that scheme is never replaced.
+- (6) Only a claimed box becomes sorted, and then it has a report. A box that's sorted or written
+  off never changes again.
+- (2, 7) A bundle keeps its destination, and is closed exactly when it has reached its mailing
+  weight. But for a recount, it loses no card, takes none after the one that closes it, and doesn't
+  change once it's closed. A recount changes only the count, and records the old one and the new.
+
+What's proved of all the rows together (the balance, which boxes have schemes, and that no prefix
+has two destinations) is proved from an empty store onward. A data folder that was edited by other
+means isn't covered.
+
+Checked on every change, and not proved: the limits on destinations, prefixes and exceptions.
 
 Only tested:
 - That no way of sorting handles fewer cards, if the volumes are as expected, later tables are the
-  same size, and each keeps a pile that takes unexpected cards. It's compared with trying every
-  layout, for up to eight destinations. That sorting comes to an end is also only tested.
-- Gathering a box's destinations and prefixes for its scheme, the labels that are sent for its piles,
-  and moving each reported pile to the right box or bundle.
-- The sums in `/balance`, who may call each route, races, crashes and the largest sizes.
+  same size, and each keeps a pile that takes unexpected cards. For up to eight destinations, the
+  plan is compared with trying every layout. For 80 to 200 destinations and 6 to 24 piles, it's
+  compared with a second method, which also takes it that a busier destination never has to finish
+  later. That sorting comes to an end is also only tested.
+- That a pile joins the oldest open bundle, that the report says which bundles it closed, and that a
+  bundle has its destination's weights.
+- That the routes save what the manager sent, look up the call sign that was asked for, and send the
+  scheme or the report that was saved, as JSON.
+- How `/balance` divides its totals: extra or missing, open or closed, and written off or not.
+- Who may call each route, races, crashes and the largest sizes.
