@@ -55,12 +55,36 @@ test "a destination's new weights apply to its open bundles" {
   })
 }
 
-test "a bundle that a recount opens again still has the weights that it closed with" {
+// Closes bundle 1 at 2,000 g, with 667 cards, and then gives its destination another weight.
+fn close_and_reweigh(manager: TestClient, mailing_grams: Int) {
+  _ = club.sort(manager, 1, [667, 333])
+  germany = json.object().put("name", "Germany").put("prefixes", ["DL"]).put("expected_cards", 900)
+  body = germany.put("mailing_grams", mailing_grams).finish()
+  expect manager.put("/destinations/DARC", body).status() == 200
+}
+
+test "a bundle that a recount opens again fills to its destination's higher weight" {
   with_club((People { maja, ana, .. }) => {
-    _ = club.sort(ana, 1, [667, 333])
-    lighter = `{"name":"Germany","prefixes":["DL"],"expected_cards":9,"mailing_grams":132}`
-    expect maja.put("/destinations/DARC", lighter).status() == 200
-    reopened = maja.post("/bundles/1/recount", `{"cards":660}`)
-    expect reopened.text_at("status") == "open" and reopened.int_at("mailing_grams") == 2_000
+    close_and_reweigh(maja, 3_000)
+    expect maja.post("/bundles/1/recount", `{"cards":660}`).text_at("status") == "open"
+    _ = club.sort(ana, club.receive(maja, 400), [400, 0])
+    expect counts(ana, "status=closed") == [1_000] and counts(ana, "status=open") == [60]
+  })
+}
+
+test "a short bundle takes no more cards if it has reached its destination's lower weight" {
+  with_club((People { maja, ana, .. }) => {
+    close_and_reweigh(maja, 500)
+    expect maja.post("/bundles/1/recount", `{"cards":660}`).text_at("status") == "closed"
+    _ = club.sort(ana, club.receive(maja, 3), [3, 0])
+    expect counts(ana, "status=closed") == [660] and counts(ana, "status=open") == [3]
+  })
+}
+
+test "a closed bundle keeps its own weights if a recount doesn't find it short" {
+  with_club((People { maja, .. }) => {
+    close_and_reweigh(maja, 3_000)
+    recounted = maja.post("/bundles/1/recount", each(`{"cards":667}`, `{"cards":670}`))
+    expect recounted.text_at("status") == "closed" and recounted.int_at("mailing_grams") == 2_000
   })
 }
