@@ -2,7 +2,7 @@
 // whose members may see all of it.
 import server/saved_state { Tx }
 import server/store
-import ./bundle { Bundle, BundleNumber }
+import ./bundle { Bundle, BundleNumber, Weights }
 import ./call_sign { CallSign }
 import ./card_box { BoxNumber, CardBox }
 import ./destination { Destination }
@@ -104,6 +104,10 @@ pub fn State.owners(self, kind: Kind, sign: CallSign) -> List<Text> {
   }
 }
 
+pub fn State.weights_of(self, destination: Str) -> Weights? {
+  @destinations.read(destination, row => row.weights)
+}
+
 fn State.entry_count(self) -> Int {
   @destinations.all_by(it => it.prefix).count() + @destinations.all_by(it => it.exception).count()
 }
@@ -137,7 +141,7 @@ fn State.scheme_suits_box(self, number: BoxNumber) -> Bool {
   @schemes.has(number) == (@boxes.get(number)?.status == :claimed)
 }
 
-// These four are proved of all the rows, in a new store and after every change.
+// These five are proved of all the rows, in a new store and after every change.
 pub spec fn State.is_balanced(self) -> Bool {
   @boxes.sum(CardBox.cards_received) + @differences.sum(Difference.extra_cards)
     == @boxes.sum(CardBox.cards_inside) + @bundles.sum(Bundle.cards_inside)
@@ -146,6 +150,15 @@ pub spec fn State.is_balanced(self) -> Bool {
 spec fn State.has_schemes_of_claimed(self) -> Bool {
   every number: BoxNumber {
     (@schemes.row(number) is not none) == (@boxes.row(number)?.status == :claimed)
+  }
+}
+
+// Each open bundle is filling to the weights that its destination has now.
+spec fn State.has_current_weights(self) -> Bool {
+  every number: BundleNumber {
+    if @bundles.row(number) is some(bundle) and bundle.status() is :open {
+      @destinations.row(bundle.destination)?.weights == bundle.weights
+    }
   }
 }
 
@@ -170,6 +183,7 @@ spec fn State.has_unambiguous_schemes(self) -> Bool {
 pub proof fn new_state_is_valid() {
   claim State {}.is_balanced()
   claim State {}.has_schemes_of_claimed()
+  claim State {}.has_current_weights()
   claim State {}.is_unambiguous()
   claim State {}.has_unambiguous_schemes()
 }
@@ -252,6 +266,19 @@ pub State is saved_state.Stored {
     )
     proved require kept_filling
 
+    weights_are_current = bundles.all_changes(before.bundles, (_, was, now) => {
+      bundle = now else return true
+      is_reopened = was?.status() == :closed and bundle.status() is :open
+      (was?.weights == bundle.weights and not is_reopened)
+        or after.weights_of(bundle.destination) == bundle.weights
+    })
+
+    kept_weights = tx.keeps_rule(
+      "a bundle that's made, reopened or reweighed gets its destination's weights",
+      weights_are_current,
+    )
+    proved require kept_weights
+
     // It can be broken from either table, so it looks at the changes to both.
     has_schemes = boxes.all_changes(before.boxes, (number, _, _) => after.scheme_suits_box(number))
       and schemes.all_changes(before.schemes, (number, _, _) => after.scheme_suits_box(number))
@@ -283,6 +310,7 @@ pub State is saved_state.Stored {
       proved require if before.is_balanced() { after.is_balanced() }
       proved require if before.has_schemes_of_claimed() { after.has_schemes_of_claimed() }
       proved require if before.has_schemes_of_claimed() { has_schemes }
+      proved require if before.has_current_weights() { after.has_current_weights() }
       proved require if before.is_unambiguous() { after.is_unambiguous() }
       proved require if before.is_unambiguous() and before.has_unambiguous_schemes() {
         after.has_unambiguous_schemes()

@@ -20,7 +20,7 @@ fn State.put_box(edit self, number: BoxNumber, status: Status, by: Str) {
 }
 
 fn State.put_bundle(edit self, number: BundleNumber, cards: CardCount) {
-  @bundles.put(number, Bundle { destination: "DARC", weights: usual_weights, cards })
+  @bundles.put(number, Bundle { destination: "D0", weights: usual_weights, cards })
 }
 
 fn difference(of: Counted, expected: CardCount, counted: CardCount) -> Difference {
@@ -143,20 +143,42 @@ test "a recount changes only the count, and records both the old one and the new
   })
 
   expect breaks("only fills", "maja", state => {
-    state.bundles.put(1, Bundle { destination: "DARC", weights: heavier, cards: 670 })
+    state.bundles.put(1, Bundle { destination: "D0", weights: heavier, cards: 670 })
     state.differences.put(2, difference(:bundle(1), 667, 670))
   })
 }
 
 const heavier = Weights { ..usual_weights, mailing_grams: 5_000 }
 
+fn State.raise_mailing_weight(edit self) {
+  _ = @destinations.update("D0", destination => { destination.weights = heavier })
+}
+
 test "only an open bundle is given new weights" {
   number = each(1, 2)
   allowed = is_allowed("maja", state => {
+    state.raise_mailing_weight()
     _ = state.bundles.update(number, bundle => { bundle.weights = heavier })
   })
 
   expect allowed == (number == 2)
+}
+
+test "a bundle that's made, reopened or reweighed gets its destination's weights" {
+  expect breaks("its destination's weights", "maja", state => {
+    state.raise_mailing_weight()
+    state.put_bundle(3, 0)
+  })
+
+  expect breaks("its destination's weights", "maja", state => {
+    state.raise_mailing_weight()
+    state.put_bundle(1, 660)
+    state.differences.put(2, difference(:bundle(1), 667, 660))
+  })
+
+  expect breaks("its destination's weights", "maja", state => {
+    _ = state.bundles.update(2, bundle => { bundle.weights = heavier })
+  })
 }
 
 test "a bundle keeps its destination, and isn't removed" {
