@@ -37,8 +37,9 @@
 - A note is kept only with a difference, and an empty pile makes no box or bundle.
 - A pile joins its destination's oldest open bundle, and what doesn't fit goes on to the next.
 - New weights apply to a destination's open bundles, and may close them. A closed one keeps its own.
-- A recount that finds a closed bundle under weight opens it again, with the weights that it had.
-  A recount that finds too many cards leaves them in it. Mailing itself isn't tracked.
+- If a recount finds a closed bundle under its own weight, it gets its destination's current
+  weights, and is open again unless it reaches those. A recount that finds too many cards leaves
+  them in it. Mailing itself isn't tracked.
 - Every member sees all of the club's sorting. Records keep the name of a volunteer who is removed.
 - A volunteer who forgets their password is removed and added again. Starting the server with a new
   `MANAGER_NAME` adds another manager, and a manager can't be removed.

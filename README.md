@@ -98,11 +98,13 @@ Proved of every change that any route saves:
   off never changes again.
 - (2, 7) A bundle keeps its destination, and is closed exactly when it has reached its mailing
   weight. But for a recount, it loses no card, takes none after the one that closes it, and doesn't
-  change once it's closed. A recount changes only the count, and records the old one and the new.
+  change once it's closed. A recount records the old count and the new.
+- (7) An open bundle has its destination's current weights. A closed one keeps those that it closed
+  with, unless a recount finds it short of them.
 
-What's proved of all the rows together (the balance, which boxes have schemes, and that no prefix
-has two destinations) is proved from an empty store onward. A data folder that was edited by other
-means isn't covered.
+What's proved of all the rows together (the balance, which boxes have schemes, open bundles'
+weights, and that no prefix has two destinations) is proved from an empty store onward. A data
+folder that was edited by other means, or written before a rule was added, isn't covered.
 
 Checked on every change, and not proved: the limits on destinations, prefixes and exceptions.
 
@@ -112,8 +114,7 @@ Only tested:
   plan is compared with trying every layout. For 80 to 200 destinations and 6 to 24 piles, it's
   compared with a second method, which also takes it that a busier destination never has to finish
   later. That sorting comes to an end is also only tested.
-- That a pile joins the oldest open bundle, that the report says which bundles it closed, and that a
-  bundle has its destination's weights.
+- That a pile joins the oldest open bundle, and that the report says which bundles it closed.
 - That the routes save what the manager sent, look up the call sign that was asked for, and send the
   scheme or the report that was saved, as JSON.
 - How `/balance` divides its totals: extra or missing, open or closed, and written off or not.

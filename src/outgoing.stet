@@ -68,9 +68,11 @@ fn bundle_to_fill(state: State, destination: Str) -> (BundleNumber, Bundle) {
 
   number = state.bundles.size() + 1
   if state.bundles.has(number) { panic("bundles are numbered without gaps") }
-  weights = state.destinations.read(destination, row => row.weights)
-    else panic("destinations are never removed")
-  (number, Bundle { destination, weights })
+  (number, Bundle { destination, weights: current_weights(state, destination) })
+}
+
+fn current_weights(state: State, destination: Str) -> Weights {
+  state.weights_of(destination) else panic("destinations are never removed")
 }
 
 fn open_bundles(state: State, destination: Str) -> List<BundleNumber> {
@@ -101,9 +103,10 @@ pub fn reweigh(edit state: State, destination: Str, weights: Weights) {
   }
 }
 
-// A bundle that turns out to be under mailing weight is open again.
+// A bundle that turns out to be under the weight that it closed at goes by its destination's
+// weights again, and is open unless it reaches those.
 pub fn recount(edit state: State, number: BundleNumber, counted: CardCount, note: Note, by: Stamp) {
-  bundle = find(state, number)
+  var bundle = find(state, number)
   ledger.record(edit state, Difference {
     of: :bundle(number),
     expected: bundle.cards,
@@ -112,5 +115,7 @@ pub fn recount(edit state: State, number: BundleNumber, counted: CardCount, note
     by,
   })
 
-  state.bundles.put(number, Bundle { ..bundle, cards: counted })
+  bundle.cards = counted
+  if bundle.status() is :open { bundle.weights = current_weights(state, bundle.destination) }
+  state.bundles.put(number, bundle)
 }

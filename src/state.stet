@@ -130,11 +130,16 @@ pub fn is_filling(was: Bundle?, now: Bundle?) -> Bool {
   was?.status() != :closed and (cards == had or (cards > had and was_light))
 }
 
-// Whether only a bundle's count changed, and the difference has both the old one and the new.
+// Whether the difference has both a bundle's old count and its new one. The bundle keeps its
+// weights unless the new count falls short of them.
 fn is_recount(difference: Difference?, number: BundleNumber, was: Bundle?, now: Bundle?) -> Bool {
   Difference { of, expected, counted, .. } = difference else return false
   bundle = was else return false
-  of == :bundle(number) and expected == bundle.cards and now == Bundle { ..bundle, cards: counted }
+  is_short = Bundle { ..bundle, cards: counted }.status() is :open
+  of == :bundle(number)
+    and expected == bundle.cards
+    and now?.cards == counted
+    and (now?.weights == bundle.weights or is_short)
 }
 
 fn State.scheme_suits_box(self, number: BoxNumber) -> Bool {

@@ -136,13 +136,14 @@ test "only a recount changes a closed bundle" {
   expect allowed == (recounted == :bundle(1))
 }
 
-test "a recount changes only the count, and records both the old one and the new" {
+test "a recount records both counts, and changes no weights that the new one reaches" {
   expect breaks("only fills", "maja", state => {
     state.put_bundle(1, 670)
     state.differences.put(2, difference(:bundle(1), 0, 3))
   })
 
   expect breaks("only fills", "maja", state => {
+    state.raise_mailing_weight()
     state.bundles.put(1, Bundle { destination: "D0", weights: heavier, cards: 670 })
     state.differences.put(2, difference(:bundle(1), 667, 670))
   })
