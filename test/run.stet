@@ -2,6 +2,7 @@
 import exec
 import json
 import settings
+import tasks
 import web
 
 const destination_count = 500
@@ -62,8 +63,18 @@ fn report(api: web.Client, number: Int, counts: List<Int>) {
   }
 }
 
+// Takes back the first report, as a manager would if it was mistyped. Its bundles are then all
+// open.
+fn empty_bundles(api: web.Client) {
+  _ = tasks.map_index(10_000, max_tasks: 32, i => {
+    _ = api.post_json<json.Tree>("/bundles/{i + 1}/recount", `{"cards":0}`)
+  })
+}
+
 fn sort_largest_sacks(api: web.Client) {
   save_destination(api, 0, entry_count)
+  report(api, claim_sack(api, 2).0, [100_000, 0])
+  empty_bundles(api)
   report(api, claim_sack(api, 2).0, [100_000, 0])
 
   for number in 0..destination_count {
@@ -95,6 +106,7 @@ fn main() {
   server = start()
   balance = api.get_json<json.Tree>("/balance")
   if balance.at("in_closed_bundles").int() != 200_000 { panic("bundles are lost") }
-  if balance.at("extra").int() != 100_000 { panic("differences are lost") }
+  if balance.at("extra").int() != 150_000 { panic("differences are lost") }
+  if balance.at("missing").int() != 100_000 { panic("recounts are lost") }
   if exec.stop(server, :term, 10s) is not :exited(0) { panic("the server didn't stop cleanly") }
 }
