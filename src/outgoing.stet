@@ -62,7 +62,8 @@ pub spec fn only_filled(before: State, after: State) -> Bool {
 
 // A new bundle is returned without being saved.
 fn bundle_to_fill(state: State, destination: Str) -> (BundleNumber, Bundle) {
-  if open_bundles(state, destination).first() is some(number) {
+  open = state.bundles.all_with_key(it => it.destination, (destination, Status.open.name))
+  if open.limit(1).keys().first() is some(number) {
     return (number, state.bundles.get(number) else panic("an index lists only rows that exist"))
   }
 
