@@ -115,7 +115,10 @@ Only tested:
   compared with a second method, which also takes it that a busier destination never has to finish
   later. That sorting comes to an end is also only tested.
 - That a pile joins the oldest open bundle, and that the report says which bundles it closed.
-- That the routes save what the manager sent, look up the call sign that was asked for, and send the
-  scheme or the report that was saved, as JSON.
+- That only a held box is written off or requeued.
+- That the routes save what the manager sent, including a recount's number, look up the call sign
+  that was asked for, and send the scheme or the report that was saved, as JSON.
+- That a route adds no refusal of its own. Which claims and reports are accepted is proved of the
+  code that the routes call.
 - How `/balance` divides its totals: extra or missing, open or closed, and written off or not.
 - Who may call each route, races, crashes and the largest sizes.
