@@ -7,7 +7,28 @@
 - **Are piles weighed?** They're only counted. A bundle's weight is its count times the weight of a
   card, which is 3 g unless the manager gives another.
 - **May a light bundle be mailed?** The spec closes a bundle only at mailing weight, so a quiet
-  destination's cards wait until there are enough, or the manager lowers that weight.
+  destination's cards wait until there are enough, or the manager lowers that weight. That can't go
+  under 100 g, so 33 usual cards or fewer can't be mailed, even if their destination is retired. The
+  alternative is to let a manager close a bundle by hand.
+- **Is mailing weight a target or a postal limit?** It's a target, so with the usual weights a bundle
+  closes at 2,001 g. A lower weight or a recount can leave one far heavier, and it isn't split. If
+  it's a limit, a bundle should close before the card that would take it over.
+- **Should a manager be able to undo a mistake?** A pile that's reported as 0 is missing for good,
+  and its cards can only come back as a new sack, so they're received twice. A sack that's entered
+  twice can only be reported as missing. A mistyped weight closes an open bundle, and correcting the
+  weight doesn't reopen it. The alternative is a recorded correction for each.
+- **Should saving a destination keep the fields that are left out?** It replaces them, so a body
+  with just a name, prefixes and a volume drops the exceptions and goes back to the usual weights,
+  which may close a bundle. The alternative is to keep them, or to require them.
+- **What if a pile joins a bundle while the manager is recounting it?** The recount wins, and that
+  pile is recorded as missing until the next recount. The alternative is for a recount to give the
+  count that it corrects, and be refused if that has changed.
+- **How does a manager lose access?** They don't. One who has left, or whose password was stolen,
+  can't be removed. The alternative is to let the operator or another manager do that.
+- **Is a pile for unexpected cards worth keeping on every table?** It's never mailed, so a destination
+  that's alone on it is sorted once more. With a long tail of 100 destinations that's about 1% more
+  handling, but with two destinations on two piles it can be up to half. The alternative is to have
+  volunteers put such cards aside, off the table.
 
 ## Rules that must always hold
 1. Every call sign belongs to exactly one pile of my scheme. An exception beats any prefix, and a
@@ -33,7 +54,8 @@
 - A scheme is fixed when the box is claimed. The manager's later edits apply to later claims.
 - A claim doesn't expire. It ends with a report, a release or the volunteer's removal.
 - A report is final. If its total isn't the box's count, it's accepted and the difference is recorded.
-  A mistyped pile is put right when its box is sorted or its bundle recounted.
+  A mistyped pile is put right when its box is sorted or its bundle recounted, unless it was typed
+  as 0.
 - A note is kept only with a difference, and an empty pile makes no box or bundle.
 - A pile joins its destination's oldest open bundle, and what doesn't fit goes on to the next.
 - New weights apply to a destination's open bundles, and may close them. A closed one keeps its own.
