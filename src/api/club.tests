@@ -48,6 +48,21 @@ pub fn with_club(scene: fn(People)) {
   })
 }
 
+// Runs a scene with Maja and Ana, in which DARC has an exception and weights of its own. Bundle 1
+// has 700 cards for it, and bundle 2 has 300 for ZRS. Both are open.
+pub fn with_two_bundles(scene: fn(TestClient, TestClient)) {
+  with_server(() => {
+    maja = log_in("maja")
+    ana = add_volunteer(maja, "ana")
+    germany = `{"name":"Germany","prefixes":["DL"],"exceptions":["S51AB"],"expected_cards":900,"mailing_grams":5000,"card_milligrams":4000}`
+    slovenia = `{"name":"Slovenia","prefixes":["S5"],"expected_cards":300}`
+    expect maja.put("/destinations/DARC", germany).status() == 201
+    expect maja.put("/destinations/ZRS", slovenia).status() == 201
+    _ = sort(ana, receive(maja, 1_000), [700, 300, 0])
+    scene(maja, ana)
+  })
+}
+
 pub fn claim_box(member: TestClient, number: Int, piles: Int) -> Reply {
   member.post("/boxes/{number}/claim", json.object().put("piles", piles).finish())
 }

@@ -77,3 +77,28 @@ test "a lookup says where a call sign goes, and why" {
     expect maja.get("/lookup?call=F5-AB").status() == 400
   })
 }
+
+test "a new volume leaves a destination's exceptions and weights, until they're given too" {
+  club.with_two_bundles((maja, _) => {
+    expect maja.get("/destinations/ZRS").body
+      == `{"name":"Slovenia","prefixes":["S5"],"exceptions":[],"expected_cards":300,"mailing_grams":2000,"card_milligrams":3000}`
+
+    busier = `{"name":"Germany","prefixes":["DL"],"expected_cards":950}`
+    kept = maja.put("/destinations/DARC", busier)
+    expect kept.status() == 200
+    expect kept.body
+      == `{"name":"Germany","prefixes":["DL"],"exceptions":["S51AB"],"expected_cards":950,"mailing_grams":5000,"card_milligrams":4000}`
+    expect maja.get("/lookup?call=S51AB").text_at("destination") == "DARC"
+    open = maja.get("/bundles/1")
+    expect open.text_at("status") == "open"
+    expect open.int_at("cards") == 700 and open.int_at("grams") == 2_800
+
+    heavier = busier.replace("950", `950,"exceptions":[],"card_milligrams":8000`)
+    replaced = maja.put("/destinations/DARC", heavier)
+    expect replaced.status() == 200
+    expect replaced.json_at("exceptions") == "[]" and replaced.int_at("mailing_grams") == 5_000
+    expect maja.get("/lookup?call=S51AB").text_at("destination") == "ZRS"
+    closed = maja.get("/bundles/1")
+    expect closed.text_at("status") == "closed" and closed.int_at("grams") == 5_600
+  })
+}
