@@ -22,32 +22,49 @@ pub fn add_routes(edit router: http.Router<Text>) {
   })
 }
 
-data DestinationBody is Json {
+data DestinationBody {
   name: Name,
   prefixes: List<CallSign>,
-  exceptions: List<CallSign> = [],
+  exceptions: List<CallSign>?,
   expected_cards: Volume,
-  mailing_grams: MailingGrams = usual_weights.mailing_grams,
-  card_milligrams: CardMilligrams = usual_weights.card_milligrams,
+  mailing_grams: MailingGrams?,
+  card_milligrams: CardMilligrams?,
 }
 
-fn DestinationBody.of(destination: Destination) -> DestinationBody {
-  Destination { name, prefixes, exceptions, expected_cards, weights } = destination
-  Weights { mailing_grams, card_milligrams } = weights
-  DestinationBody { name, prefixes, exceptions, expected_cards, mailing_grams, card_milligrams }
-}
+DestinationBody is Json { null_is_none = false }
 
 fn DestinationBody.to_destination(self) -> Destination {
-  claim every sign: CallSign { result.prefixes.has(sign) == @prefixes.has(sign) }
-  claim every sign: CallSign { result.exceptions.has(sign) == @exceptions.has(sign) }
-
   Destination {
     name: @name,
-    prefixes: Set.of(@prefixes).keys().sorted(),
-    exceptions: Set.of(@exceptions).keys().sorted(),
+    prefixes: sorted_once(@prefixes),
+    exceptions: sorted_once(@exceptions else []),
     expected_cards: @expected_cards,
-    weights: Weights { mailing_grams: @mailing_grams, card_milligrams: @card_milligrams },
+    weights: Weights {
+      mailing_grams: @mailing_grams else usual_weights.mailing_grams,
+      card_milligrams: @card_milligrams else usual_weights.card_milligrams,
+    },
   }
+}
+
+fn sorted_once(signs: [CallSign]) -> List<CallSign> {
+  claim every sign: CallSign { result.has(sign) == signs.has(sign) }
+
+  Set.of(signs).keys().sorted()
+}
+
+data DestinationReply is Json {
+  name: Name,
+  prefixes: List<CallSign>,
+  exceptions: List<CallSign>,
+  expected_cards: Volume,
+  mailing_grams: MailingGrams,
+  card_milligrams: CardMilligrams,
+}
+
+fn DestinationReply.of(destination: Destination) -> DestinationReply {
+  Destination { name, prefixes, exceptions, expected_cards, weights } = destination
+  Weights { mailing_grams, card_milligrams } = weights
+  DestinationReply { name, prefixes, exceptions, expected_cards, mailing_grams, card_milligrams }
 }
 
 data Summary is Json { code: Text, name: Text, expected_cards: Int }
@@ -63,8 +80,8 @@ fn list(_: SignedIn<Text>, request: Request, wanted: Paging) -> Page<Summary> {
 }
 
 // The reply can be edited and sent back to `save`.
-fn show(_: SignedIn<Text>, code: Code) -> DestinationBody {
-  DestinationBody.of(error.found(database.state().destinations.get(code)))
+fn show(_: SignedIn<Text>, code: Code) -> DestinationReply {
+  DestinationReply.of(error.found(database.state().destinations.get(code)))
 }
 
 fn save(caller: Staff<Text>, request: Request, code: Str, body: DestinationBody) -> Response {
@@ -72,23 +89,44 @@ fn save(caller: Staff<Text>, request: Request, code: Str, body: DestinationBody)
   _ = error.check_field("code", Code.of(code), "must be 1 to 32 capital letters, digits or hyphens")
   database.write(request, caller, (state, _) => {
     check_free(state, code, :prefix, "prefixes", body.prefixes)
-    check_free(state, code, :exception, "exceptions", body.exceptions)
+    check_free(state, code, :exception, "exceptions", body.exceptions else [])
 
-    destination = body.to_destination()
     status: u16 = if state.destinations.has(code) { 200 } else { 201 }
-    put(edit state, code, destination)
-    http.json_of(status, DestinationBody.of(destination))
+    http.json_of(status, DestinationReply.of(put(edit state, code, body)))
   })
 }
 
-fn put(edit state: State, code: Str, destination: Destination) {
+// Returns the destination as it's now saved.
+fn put(edit state: State, code: Str, body: DestinationBody) -> Destination {
+  claim state.destinations.row(code) == result and has_given(result, body)
+  claim if (old state).destinations.row(code) is some(was) { keeps_left_out(was, result, body) }
   claim every entry: Entry {
     state.lists(entry)
-      == if entry.destination == code { destination.lists(entry) } else { (old state).lists(entry) }
+      == if entry.destination == code { result.lists(entry) } else { (old state).lists(entry) }
   }
 
+  destination = body.to_destination()
   state.destinations.put(code, destination)
   outgoing.reweigh(edit state, code, destination.weights)
+  destination
+}
+
+spec fn has_given(now: Destination, body: DestinationBody) -> Bool {
+  now.name == body.name
+    and now.expected_cards == body.expected_cards
+    and (body.mailing_grams is none or body.mailing_grams == now.weights.mailing_grams)
+    and (body.card_milligrams is none or body.card_milligrams == now.weights.card_milligrams)
+    and every sign: CallSign {
+      now.prefixes.has(sign) == body.prefixes.has(sign)
+        and if body.exceptions is some(given) { now.exceptions.has(sign) == given.has(sign) }
+    }
+}
+
+spec fn keeps_left_out(was: Destination, now: Destination, body: DestinationBody) -> Bool {
+  (body.exceptions is not none or now.exceptions == was.exceptions)
+    and (body.mailing_grams is not none or now.weights.mailing_grams == was.weights.mailing_grams)
+    and (body.card_milligrams is not none
+      or now.weights.card_milligrams == was.weights.card_milligrams)
 }
 
 // The indexes would refuse a sign that another destination has, but without saying which it is.

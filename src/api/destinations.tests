@@ -1,3 +1,4 @@
+import tasks
 import server/scenarios { anonymous }
 import ./club { log_in, with_server }
 
@@ -100,5 +101,64 @@ test "a new volume leaves a destination's exceptions and weights, until they're 
     expect maja.get("/lookup?call=S51AB").text_at("destination") == "ZRS"
     closed = maja.get("/bundles/1")
     expect closed.text_at("status") == "closed" and closed.int_at("grams") == 5_600
+  })
+}
+
+const required_fields: List<Text> = ["name", "prefixes", "expected_cards"]
+
+// It takes the fields from the reply, so one that's added later has to be given a value here.
+test "whichever fields are left out, a save changes just those that it's given" {
+  club.with_two_bundles((maja, _) => {
+    before = maja.get("/destinations/DARC").body
+    changes = json.decode<json.Tree>(
+      `{"name":"Bonn","prefixes":["DK"],"exceptions":["S52CD"],"expected_cards":7,"mailing_grams":9000,"card_milligrams":2000}`
+    )
+    fields = json.decode<Map<Text, json.Tree>>(before).keys()
+    for subset in 0..(1 << fields.size) {
+      var body = json.decode<json.Tree>(`{}`), wanted = json.decode<json.Tree>(before)
+      for at, field in fields {
+        if ((subset >> at) & 1) == 0 { continue }
+        value = changes.get(field) else panic("each field needs a new value")
+        _ = body.put(field, value)
+        _ = wanted.put(field, value)
+      }
+
+      reply = maja.put("/destinations/DARC", body.json())
+      shown = maja.get("/destinations/DARC").body
+      if required_fields.all(field => body.get(field) is not none) {
+        expect reply.body == wanted.json() and shown == wanted.json()
+        expect maja.put("/destinations/DARC", before).body == before
+      } else {
+        expect reply.status() == 400 and shown == before
+      }
+    }
+  })
+}
+
+test "null doesn't stand for a field that's left out" {
+  club.with_two_bundles((maja, _) => {
+    before = maja.get("/destinations/DARC").body
+    for field in json.decode<Map<Text, json.Tree>>(before).keys() {
+      var body = json.decode<json.Tree>(before)
+      _ = body.put(field, :null)
+      reply = maja.put("/destinations/DARC", body.json())
+      expect reply.status() == 400 and reply.text_at("field") == field
+    }
+
+    expect maja.get("/destinations/DARC").body == before
+  })
+}
+
+test "two saves at once each keep the field that the other gave" {
+  club.with_two_bundles((maja, _) => {
+    bodies = [
+      germany.replace("900", `900,"mailing_grams":6000`),
+      germany.replace("900", `900,"exceptions":["S52CD"]`),
+    ]
+    replies =
+      simulate(only: [], () => tasks.map_index(2, i => maja.put("/destinations/DARC", bodies[i])))
+    expect replies.all(reply => reply.status() == 200)
+    shown = maja.get("/destinations/DARC")
+    expect shown.int_at("mailing_grams") == 6_000 and shown.json_at("exceptions") == `["S52CD"]`
   })
 }
