@@ -17,9 +17,6 @@
   and its cards can only come back as a new sack, so they're received twice. A sack that's entered
   twice can only be reported as missing. A mistyped weight closes an open bundle, and correcting the
   weight doesn't reopen it. The alternative is a recorded correction for each.
-- **Should saving a destination keep the fields that are left out?** It replaces them, so a body
-  with just a name, prefixes and a volume drops the exceptions and goes back to the usual weights,
-  which may close a bundle. The alternative is to keep them, or to require them.
 - **What if a pile joins a bundle while the manager is recounting it?** The recount wins, and that
   pile is recorded as missing until the next recount. The alternative is for a recount to give the
   count that it corrects, and be refused if that has changed.
@@ -40,12 +37,14 @@
    difference is written down for good.
 6. Nobody else can take or report the box that I'm sorting, and no box is counted twice.
 7. A bundle closes with the card that brings it to mailing weight, and no pile joins a closed one.
+8. Saving a destination never changes a field that I left out.
 
 ## Other rules
 - An exception is one whole call sign. Call signs and prefixes are 1 to 32 letters, digits and
   slashes, in either case. A destination's code is 1 to 32 capitals, digits and hyphens.
 - A prefix or an exception belongs to one destination. To move it, take it from the old one first.
-- A destination is never deleted. With no prefixes or exceptions, it gets no pile in new schemes.
+- A destination is never deleted. To retire it, save it with `"prefixes": []` and `"exceptions": []`,
+  and it gets no pile in new schemes.
 - Expected volumes only matter in proportion to each other. 0 is planned as 1, and ties go by code.
 - A table holds 2 to 1,000 piles. A scheme assumes that later volunteers' tables are the same size.
 - If no destination stands out, a first pass may have only shared piles, since that's less work.

@@ -38,7 +38,7 @@ keeps its data in the folder `DATA` (data). With curl and Python, in another she
 | `POST /password` | member | `{old_password, new_password}` gives a new `token` |
 | `POST /members` | manager | `{name, password}` adds a volunteer |
 | `GET /members`, `DELETE /members/:id` | manager | Lists members, or removes a volunteer |
-| `PUT /destinations/:code` | manager | Adds or replaces one: `{name, prefixes, expected_cards}`, and optionally `exceptions`, `mailing_grams` (2000) and `card_milligrams` (3000) |
+| `PUT /destinations/:code` | manager | Adds or changes one: `{name, prefixes, expected_cards}`, and optionally `exceptions`, `mailing_grams` and `card_milligrams`. One that's left out keeps its saved value, or for a new destination is `[]`, 2000 or 3000. Null is refused. The reply shows what's now saved |
 | `GET /destinations`, `GET /destinations/:code` | member | Lists them, or shows one |
 | `GET /lookup?call=` | member | A call sign's destination |
 | `POST /boxes` | manager | `{label, cards}` queues a sack |
@@ -87,6 +87,9 @@ Proved of a report:
 - (5) The saved report accounts for each pile's whole count, and each bundle and new box gains just
   what the report says. If the total isn't the box's count, a difference is recorded with both.
 
+Proved of saving a destination:
+- (8) If it exists, each field that's left out keeps its value. Each one that's given is saved.
+
 Proved of every change that any route saves:
 - (1) No prefix or exception has two destinations, and no destination is removed.
 - (5) The cards received, with the recorded differences, equal those in boxes (written off or not)
@@ -116,6 +119,7 @@ Only tested:
   later. That sorting comes to an end is also only tested.
 - That a pile joins the oldest open bundle, and that the report says which bundles it closed.
 - That only a held box is written off or requeued.
+- That a new destination gets the defaults, and that null is refused.
 - That the routes save what the manager sent, including a recount's number, look up the call sign
   that was asked for, and send the scheme or the report that was saved, as JSON.
 - That a route adds no refusal of its own. Which claims and reports are accepted is proved of the

@@ -33,15 +33,21 @@ data DestinationBody {
 
 DestinationBody is Json { null_is_none = false }
 
-fn DestinationBody.to_destination(self) -> Destination {
+// A field that's left out keeps its saved value. A new destination has none, and gets the usual.
+fn DestinationBody.applied_to(self, saved: Destination?) -> Destination {
+  weights = saved?.weights else usual_weights
   Destination {
     name: @name,
     prefixes: sorted_once(@prefixes),
-    exceptions: sorted_once(@exceptions else []),
+    exceptions: if @exceptions is some(given) {
+      sorted_once(given)
+    } else {
+      saved?.exceptions else []
+    },
     expected_cards: @expected_cards,
     weights: Weights {
-      mailing_grams: @mailing_grams else usual_weights.mailing_grams,
-      card_milligrams: @card_milligrams else usual_weights.card_milligrams,
+      mailing_grams: @mailing_grams else weights.mailing_grams,
+      card_milligrams: @card_milligrams else weights.card_milligrams,
     },
   }
 }
@@ -105,7 +111,7 @@ fn put(edit state: State, code: Str, body: DestinationBody) -> Destination {
       == if entry.destination == code { result.lists(entry) } else { (old state).lists(entry) }
   }
 
-  destination = body.to_destination()
+  destination = body.applied_to(state.destinations.get(code))
   state.destinations.put(code, destination)
   outgoing.reweigh(edit state, code, destination.weights)
   destination
