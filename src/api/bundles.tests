@@ -88,3 +88,29 @@ test "a closed bundle keeps its own weights if a recount doesn't find it short" 
     expect recounted.text_at("status") == "closed" and recounted.int_at("mailing_grams") == 2_000
   })
 }
+
+test "a recount of an earlier count is refused, so a pile that has joined since isn't lost" {
+  club.with_two_bundles((maja, ana) => {
+    heavier = `{"name":"Germany","prefixes":["DL"],"exceptions":[],"expected_cards":950,"card_milligrams":8000}`
+    expect maja.put("/destinations/DARC", heavier).status() == 200
+    _ = club.sort(ana, club.receive(maja, 40), [0, 40, 0])
+
+    for stale in [`{"cards":298,"expected":300}`, `{"cards":340,"expected":300}`] {
+      refused = maja.post("/bundles/2/recount", stale)
+      expect refused.status() == 409 and refused.text_at("field") == "expected"
+    }
+
+    expect maja.post("/bundles/2/recount", `{"cards":298,"expected":-1}`).status() == 400
+    expect maja.get("/bundles/2").int_at("cards") == 340
+    expect maja.get("/differences").int_at("items.size") == 0
+
+    expect maja.post("/bundles/2/recount", `{"cards":338,"expected":340}`).status() == 200
+    recorded = maja.get("/differences")
+    expect recorded.int_at("items.0.expected") == 340 and recorded.int_at("items.0.counted") == 338
+    expect maja.post("/bundles/2/recount", `{"cards":337}`).status() == 200
+
+    balance = maja.get("/balance")
+    expect balance.int_at("received") == 1_040 and balance.int_at("missing") == 3
+    expect balance.int_at("in_open_bundles") == 337 and balance.int_at("in_closed_bundles") == 700
+  })
+}
