@@ -106,7 +106,12 @@ pub fn reweigh(edit state: State, destination: Str, weights: Weights) {
 
 // A bundle that turns out to be under the weight that it closed at goes by its destination's
 // weights again, and is open unless it reaches those.
-pub fn recount(edit state: State, number: BundleNumber, counted: CardCount, note: Note, by: Stamp) {
+pub fn recount(edit state: State, number: BundleNumber, expected: CardCount?, counted: CardCount, note: Note, by: Stamp) {
+  claim succeeds
+    == ((old state).bundles.row(number) is some(was) and (expected is none or expected == was.cards))
+  claim if fails { identical(state, old state) }
+  claim if succeeds { state.bundles.row(number)?.cards == counted }
+
   var bundle = find(state, number)
   ledger.record(edit state, Difference {
     of: :bundle(number),

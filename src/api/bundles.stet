@@ -57,11 +57,12 @@ fn show(_: SignedIn<Text>, number: BundleNumber) -> BundleReply {
   BundleReply.of(number, outgoing.find(database.state(), number))
 }
 
-data Recount is Json { cards: CardCount, note: Note = "" }
+data Recount { cards: CardCount, expected: CardCount?, note: Note = "" }
+Recount is Json { null_is_none = false }
 
 fn recount(caller: Staff<Text>, request: Request, number: BundleNumber, body: Recount) -> Response {
   database.write(request, caller, (state, tx) => {
-    outgoing.recount(edit state, number, body.cards, body.note, Stamp.of(tx))
+    outgoing.recount(edit state, number, body.expected, body.cards, body.note, Stamp.of(tx))
     http.json_of(200, BundleReply.of(number, outgoing.find(state, number)))
   })
 }

@@ -114,3 +114,39 @@ test "a recount of an earlier count is refused, so a pile that has joined since 
     expect balance.int_at("in_open_bundles") == 337 and balance.int_at("in_closed_bundles") == 700
   })
 }
+
+test "a recount and a report at once record only the cards that are missing" {
+  club.with_two_bundles((maja, ana) => {
+    expect club.claim_box(ana, club.receive(maja, 40), piles: 3).status() == 201
+    (recounted, reported) = simulate(
+      only: [],
+      () => tasks.all(
+        () => maja.post("/bundles/2/recount", `{"cards":298,"expected":300}`),
+        () => club.report(ana, 2, [0, 40, 0]),
+      ),
+    )
+    expect reported.status() == 201
+
+    cards = maja.get("/bundles/2").int_at("cards")
+    missing = maja.get("/balance").int_at("missing")
+    expect (recounted.status(), cards, missing) is (200, 338, 2) | (409, 340, 0)
+  })
+}
+
+test "the count that a recount corrects is 0 to 100,000, and isn't null" {
+  club.with_two_bundles((maja, _) => {
+    for (body, status) in [
+      (`{"cards":1,"expected":null}`, 400),
+      (`{"cards":1,"expected":100001}`, 400),
+      (`{"cards":1,"expected":100000}`, 409),
+      (`{"cards":1,"expected":0}`, 409),
+      (`{"cards":0,"expected":300}`, 200),
+      (`{"cards":100000,"expected":0}`, 200),
+      (`{"cards":300,"expected":100000}`, 200),
+    ] {
+      expect Int(maja.post("/bundles/2/recount", body).status()) == status
+    }
+
+    expect maja.post("/bundles/3/recount", `{"cards":1,"expected":0}`).status() == 404
+  })
+}
