@@ -17,9 +17,6 @@
   and its cards can only come back as a new sack, so they're received twice. A sack that's entered
   twice can only be reported as missing. A mistyped weight closes an open bundle, and correcting the
   weight doesn't reopen it. The alternative is a recorded correction for each.
-- **What if a pile joins a bundle while the manager is recounting it?** The recount wins, and that
-  pile is recorded as missing until the next recount. The alternative is for a recount to give the
-  count that it corrects, and be refused if that has changed.
 - **How does a manager lose access?** They don't. One who has left, or whose password was stolen,
   can't be removed. The alternative is to let the operator or another manager do that.
 - **Is a pile for unexpected cards worth keeping on every table?** It's never mailed, so a destination
@@ -38,6 +35,7 @@
 6. Nobody else can take or report the box that I'm sorting, and no box is counted twice.
 7. A bundle closes with the card that brings it to mailing weight, and no pile joins a closed one.
 8. Saving a destination never changes a field that I left out.
+9. A recount that gives `expected` changes nothing unless the bundle has just that count.
 
 ## Other rules
 - An exception is one whole call sign. Call signs and prefixes are 1 to 32 letters, digits and
@@ -58,6 +56,8 @@
 - A note is kept only with a difference, and an empty pile makes no box or bundle.
 - A pile joins its destination's oldest open bundle, and what doesn't fit goes on to the next.
 - New weights apply to a destination's open bundles, and may close them. A closed one keeps its own.
+- A recount without `expected` replaces whatever count the bundle has, so a pile that joined during
+  it is recorded as missing. A null `expected` is refused.
 - If a recount finds a closed bundle under its own weight, it gets its destination's current
   weights, and is open again unless it reaches those. A recount that finds too many cards leaves
   them in it. Mailing itself isn't tracked.

@@ -51,7 +51,7 @@ keeps its data in the folder `DATA` (data). With curl and Python, in another she
 | `GET /boxes/:number/report` | member | That reply again |
 | `POST /boxes/:number/requeue`, `…/write-off` | manager | Has a held box of unexpected cards sorted again, or gives up on it |
 | `GET /bundles?status=&destination=`, `GET /bundles/:number` | member | Newest first: `open` (the default) or `closed` |
-| `POST /bundles/:number/recount` | manager | `{cards}`, and optionally a `note`, corrects the count |
+| `POST /bundles/:number/recount` | manager | `{cards}`, and optionally a `note`, corrects the count. Also give `expected`, the count that you're correcting (0 to 100,000), in case a pile joins meanwhile: if the bundle has any other, nothing is saved, and the answer is 409 `count_changed` |
 | `GET /differences` | member | Each count that didn't match, newest first |
 | `GET /balance` | member | `received + extra - missing`, and where those cards are |
 
@@ -90,6 +90,10 @@ Proved of a report:
 Proved of saving a destination:
 - (8) If it exists, each field that's left out keeps its value. Each one that's given is saved.
 
+Proved of a recount:
+- (9) It's accepted just if the bundle exists and, if `expected` is given, has that count. The bundle
+  then has the new count. One that's refused changes nothing.
+
 Proved of every change that any route saves:
 - (1) No prefix or exception has two destinations, and no destination is removed.
 - (5) The cards received, with the recorded differences, equal those in boxes (written off or not)
@@ -120,9 +124,9 @@ Only tested:
 - That a pile joins the oldest open bundle, and that the report says which bundles it closed.
 - That only a held box is written off or requeued.
 - That a new destination gets the defaults, and that null is refused.
-- That the routes save what the manager sent, including a recount's number, look up the call sign
-  that was asked for, and send the scheme or the report that was saved, as JSON.
-- That a route adds no refusal of its own. Which claims and reports are accepted is proved of the
-  code that the routes call.
+- That the routes pass on what the manager sent, including a recount's two numbers, look up the call
+  sign that was asked for, and send the destination, scheme or report that was saved, as JSON.
+- That a route adds no refusal of its own. Which claims, reports and recounts are accepted is proved
+  of the code that the routes call.
 - How `/balance` divides its totals: extra or missing, open or closed, and written off or not.
 - Who may call each route, races, crashes and the largest sizes.

@@ -104,15 +104,29 @@ pub fn reweigh(edit state: State, destination: Str, weights: Weights) {
   }
 }
 
-// A bundle that turns out to be under the weight that it closed at goes by its destination's
-// weights again, and is open unless it reaches those.
-pub fn recount(edit state: State, number: BundleNumber, expected: CardCount?, counted: CardCount, note: Note, by: Stamp) {
+// `expected` is the count that the manager means to correct, since a pile may have joined
+// meanwhile. A bundle that turns out to be under the weight that it closed at goes by its
+// destination's weights again, and is open unless it reaches those.
+pub fn recount(
+  edit state: State,
+  number: BundleNumber,
+  expected: CardCount?,
+  counted: CardCount,
+  note: Note,
+  by: Stamp,
+) {
   claim succeeds
-    == ((old state).bundles.row(number) is some(was) and (expected is none or expected == was.cards))
+    == ((old state).bundles.row(number) is some(was)
+      and (expected is none or expected == was.cards))
   claim if fails { identical(state, old state) }
   claim if succeeds { state.bundles.row(number)?.cards == counted }
 
   var bundle = find(state, number)
+  if expected is some(count) and count != bundle.cards {
+    stale = error.conflict("isn't the bundle's present count", code: "count_changed")
+    fail error.with_field(stale, "expected")
+  }
+
   ledger.record(edit state, Difference {
     of: :bundle(number),
     expected: bundle.cards,
