@@ -1,4 +1,7 @@
+import tasks
+import server/saved_state
 import server/scenarios { TestClient, anonymous, as_user, count_writes_containing, start }
+import ../main
 import ./club { with_server }
 
 with scenarios
@@ -74,5 +77,125 @@ test "a new manager removes the one who has left, for good" {
     restart_with("maja")
     expect login_status("maja") == 401
     expect member_ids(luka).keys().sorted() == ["ana", "luka"]
+  })
+}
+
+// Gives the data folder two managers as earlier builds did, with the same role.
+fn add_old_managers() {
+  with saved_state.Store = database.open() {
+    members.add_admin_from_env("FIRST_NAME", "FIRST_PASSWORD", database, 1)
+    members.add_admin_from_env("SECOND_NAME", "SECOND_PASSWORD", database, 1)
+    database.close()
+  }
+}
+
+fn main_on_old_data() -> u8 {
+  add_old_managers() catch _ { return 1 }
+  main.main()
+}
+
+fn with_old_managers(scene: fn()) {
+  settings = [
+    "FIRST_NAME=maja",
+    "FIRST_PASSWORD=maja password",
+    "SECOND_NAME=nika",
+    "SECOND_PASSWORD=nika password",
+  ]
+  scenarios.run(main_on_old_data, settings: settings, scene)
+}
+
+test "managers from an older data folder can't remove each other, and a later one removes both" {
+  with_old_managers(() => {
+    restart_with(each("maja", "nika"))
+    (maja, nika) = (club.log_in("maja"), club.log_in("nika"))
+    ids = member_ids(maja)
+    expect maja.delete("/members/{ids["nika"]}").status() == 403
+    expect nika.delete("/members/{ids["maja"]}").status() == 403
+
+    restart_with("luka")
+    luka = club.log_in("luka")
+    for _, id in ids { expect luka.delete("/members/{id}").status() == 204 }
+    expect member_ids(luka).keys() == ["luka"]
+  })
+}
+
+type Manager = maja | nika | luka | tine
+
+// A removal picks its two managers from those that the club has then.
+type Step = start_with(Manager) | remove(by: u8, target: u8)
+type Steps = List<Step> where it.size <= 8
+
+// A later manager has a higher turn.
+data Appointed { name: Text, turn: Int, client: TestClient }
+
+fn appointed(name: Str, turn: Int) -> Appointed {
+  Appointed { name, turn, client: club.log_in(name) }
+}
+
+fn try_removal(edit managers: List<Appointed>, by: Int, target: Int) {
+  (caller, other) = (managers[by], managers[target])
+  status = caller.client.delete("/members/{member_ids(caller.client)[other.name]}").status()
+  expect status == if other.turn < caller.turn { 204 } else { 403 }
+  if status == 204 {
+    expect other.client.get("/boxes").status() == 401
+    managers.remove(target)
+  }
+}
+
+test "after any restarts and removals, a manager removes just those who were added earlier" (
+  steps: Steps,
+) {
+  set_time_limit(120s)
+  with_old_managers(() => {
+    var managers: List<Appointed> = [appointed("maja", 0), appointed("nika", 0)]
+    var used_names: Set<Text> = Set.of(["maja", "nika"])
+
+    // The last two steps give most runs a manager who is neither the first nor the last.
+    for at, step in steps + [Step.start_with(:luka), Step.start_with(:tine)] {
+      match step {
+        :start_with(manager) => {
+          restart_with(manager.name)
+          if used_names.add(manager.name) { managers.push(appointed(manager.name, at + 1)) }
+        }
+        :remove(by, target) =>
+          try_removal(edit managers, Int(by) % managers.size, Int(target) % managers.size)
+      }
+
+      expect member_ids(managers[0].client).keys().sorted()
+        == managers.map(manager => manager.name).sorted()
+    }
+
+    // Nobody can remove themselves or a later one, and each is removed by the next who is later.
+    for by in 0..managers.size {
+      for target in by..managers.size { try_removal(edit managers, by, target) }
+    }
+
+    while managers.find_where(manager => manager.turn > managers[0].turn) is some(next) {
+      try_removal(edit managers, next, 0)
+    }
+
+    expect member_ids(managers[0].client).size == 1
+  })
+}
+
+test "a manager who acts while being removed keeps no box, and can't remove the successor" {
+  with_server(() => {
+    maja = club.log_in("maja")
+    box = club.receive(maja, 10)
+    restart_with("luka")
+    luka = club.log_in("luka")
+    ids = member_ids(luka)
+    (removal, revenge, claimed) = simulate(
+      only: [],
+      () => tasks.all(
+        () => luka.delete("/members/{ids["maja"]}"),
+        () => maja.delete("/members/{ids["luka"]}"),
+        () => club.claim_box(maja, box, piles: 2),
+      ),
+    )
+    expect removal.status() == 204
+    expect revenge.status() is 401 | 403 and claimed.status() is 201 | 401 | 403
+    expect member_ids(luka).keys() == ["luka"]
+    expect luka.get("/boxes/{box}").text_at("status") == "waiting"
   })
 }
