@@ -17,8 +17,6 @@
   and its cards can only come back as a new sack, so they're received twice. A sack that's entered
   twice can only be reported as missing. A mistyped weight closes an open bundle, and correcting the
   weight doesn't reopen it. The alternative is a recorded correction for each.
-- **How does a manager lose access?** They don't. One who has left, or whose password was stolen,
-  can't be removed. The alternative is to let the operator or another manager do that.
 - **Is a pile for unexpected cards worth keeping on every table?** It's never mailed, so a destination
   that's alone on it is sorted once more. With a long tail of 100 destinations that's about 1% more
   handling, but with two destinations on two piles it can be up to half. The alternative is to have
@@ -36,6 +34,7 @@
 7. A bundle closes with the card that brings it to mailing weight, and no pile joins a closed one.
 8. Saving a destination never changes a field that I left out.
 9. A recount that gives `expected` changes nothing unless the bundle has just that count.
+10. No manager can remove themselves or a later manager, so the club always has one.
 
 ## Other rules
 - An exception is one whole call sign. Call signs and prefixes are 1 to 32 letters, digits and
@@ -49,7 +48,7 @@
 - The last pile takes unknown call signs and cards that were put in the wrong box, and is never
   mailed. If it has no destinations of its own, it becomes a held box, which waits for a manager.
 - A scheme is fixed when the box is claimed. The manager's later edits apply to later claims.
-- A claim doesn't expire. It ends with a report, a release or the volunteer's removal.
+- A claim doesn't expire. It ends with a report, a release or its holder's removal.
 - A report is final. If its total isn't the box's count, it's accepted and the difference is recorded.
   A mistyped pile is put right when its box is sorted or its bundle recounted, unless it was typed
   as 0.
@@ -61,9 +60,11 @@
 - If a recount finds a closed bundle under its own weight, it gets its destination's current
   weights, and is open again unless it reaches those. A recount that finds too many cards leaves
   them in it. Mailing itself isn't tracked.
-- Every member sees all of the club's sorting. Records keep the name of a volunteer who is removed.
-- A volunteer who forgets their password is removed and added again. Starting the server with a new
-  `MANAGER_NAME` adds another manager, and a manager can't be removed.
+- Every member sees all of the club's sorting. Records keep the name of a member who is removed.
+- A volunteer who forgets their password is removed and added again. A manager who does hands over
+  to themselves under a new name.
+- A `MANAGER_NAME` is used once, in whatever case it's written. Giving a volunteer's name uses it up
+  too, and adds no manager, even after that volunteer is removed.
 - Limits: 500 destinations, 20,000 prefixes and exceptions in all, 50,000 cards in a sack, 100,000 in
   a report or a recount, and 20 claims for each member. Mailing weight is 100 g to 50 kg, and a card
   weighs 0.5 g to 10 g. A name or a label has up to 200 bytes, and a note 2,000.

@@ -28,6 +28,21 @@ keeps its data in the folder `DATA` (data). With curl and Python, in another she
     api POST /boxes/1/report '{"counts":[700,240,58]}'  # bundle 1 closes, and pile 3 becomes box 2
     api GET /balance                                    # 2 cards are recorded as missing
 
+## Handing over to a new manager
+
+A manager can remove any manager who was added before them, but not themselves or a later one. So
+when one leaves, or their password is stolen:
+
+1. Restart the server with a new `MANAGER_NAME` and `MANAGER_PASSWORD`. The name must be one that no
+   member has, and that has never been given as `MANAGER_NAME`. Otherwise nobody is added.
+2. Log in as the new manager, and find the old one's `id` in `GET /members`.
+3. Call `DELETE /members/:id`. Their sessions end, their claimed boxes return to the queue, and the
+   records keep their name. Starting the server with that name doesn't bring them back.
+4. After a theft, also remove any volunteer whom the club doesn't know, since a manager can add them.
+
+Managers in a data folder from before they could be removed count as added together. They can't
+remove each other, and any later one can remove them.
+
 ## Routes
 
 | Route | Who | What it does |
@@ -37,7 +52,7 @@ keeps its data in the folder `DATA` (data). With curl and Python, in another she
 | `POST /logout` | member | Ends the session |
 | `POST /password` | member | `{old_password, new_password}` gives a new `token` |
 | `POST /members` | manager | `{name, password}` adds a volunteer |
-| `GET /members`, `DELETE /members/:id` | manager | Lists members, or removes a volunteer |
+| `GET /members`, `DELETE /members/:id` | manager | Lists members, or removes a volunteer or an earlier manager |
 | `PUT /destinations/:code` | manager | Adds or changes one: `{name, prefixes, expected_cards}`, and optionally `exceptions`, `mailing_grams` and `card_milligrams`. One that's left out keeps its saved value, or for a new destination is `[]`, 2000 or 3000. Null is refused. The reply shows what's now saved |
 | `GET /destinations`, `GET /destinations/:code` | member | Lists them, or shows one |
 | `GET /lookup?call=` | member | A call sign's destination |
@@ -115,6 +130,11 @@ folder that was edited by other means, or written before a rule was added, isn't
 
 Checked on every change, and not proved: the limits on destinations, prefixes and exceptions.
 
+Rule 10 rests on the server library, which lets a manager remove only a member with a lower role. The
+compiler checks that the program changes no role, and doesn't use the library's ways round that
+check. The role that's worked out for a new manager is proved to be above all those in the list of
+members. That the list is whole, and that the manager gets that role, are only tested.
+
 Only tested:
 - That no way of sorting handles fewer cards, if the volumes are as expected, later tables are the
   same size, and each keeps a pile that takes unexpected cards. For up to eight destinations, the
@@ -129,4 +149,5 @@ Only tested:
 - That a route adds no refusal of its own. Which claims, reports and recounts are accepted is proved
   of the code that the routes call.
 - How `/balance` divides its totals: extra or missing, open or closed, and written off or not.
+- Who may remove whom, what a removal ends, and that a removed manager doesn't come back.
 - Who may call each route, races, crashes and the largest sizes.

@@ -62,7 +62,7 @@ pub State is store.Tables
 
 pub const database = saved_state.Database<State>.new()
 
-// Volunteers have role 0.
+// Volunteers have role 0. This is the first manager's, and each later one has a higher role.
 pub const manager_role = 1
 
 // The world has about 200 card bureaus.

@@ -13,7 +13,7 @@ import ./paging { Page, Paging }
 pub fn add_routes(edit router: http.Router<Text>) {
   router.write("POST /logout", log_out)
   router.read("GET /members", list)
-  router.write("DELETE /members/:id", remove_volunteer)
+  router.write("DELETE /members/:id", remove_member)
 
   // These hash a password, so they get a longer time limit.
   router.with(members.slow, group => {
@@ -21,6 +21,21 @@ pub fn add_routes(edit router: http.Router<Text>) {
     group.write("POST /password", change_password)
     group.write("POST /members", add_volunteer)
   })
+}
+
+// Adds the manager that the environment names, unless that name has been used before. Call it
+// before serving, so that nobody is added between reading the roles and giving the next one.
+pub fn add_manager_from_env() {
+  role = next_manager_role(database.members().list().items)
+  members.add_admin_from_env("MANAGER_NAME", "MANAGER_PASSWORD", database, role)
+}
+
+// Staff can only remove a member with a lower role, so roles put the managers in order.
+fn next_manager_role(everyone: [members.Member]) -> Int {
+  claim result >= manager_role and every member in everyone { member.role < result }
+
+  highest = everyone.map(member => member.role).max() else return manager_role
+  max(highest + 1, manager_role)
 }
 
 // server/members limits the attempts itself.
@@ -70,7 +85,7 @@ fn add_volunteer(caller: Staff<Text>, request: Request, new: NewVolunteer) -> Re
   })
 }
 
-fn remove_volunteer(caller: Staff<Text>, request: Request, id: Str) -> Response {
+fn remove_member(caller: Staff<Text>, request: Request, id: Str) -> Response {
   database.write(request, caller, (state, tx) => {
     for number in state.boxes.all_with_key(it => it.holder, id).keys() {
       queue.release(edit state, number, Stamp.of(tx), is_manager: true)
