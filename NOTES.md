@@ -1,26 +1,7 @@
 # Notes
 
 ## Open questions
-- **Where does a card for `DL/S51AB` go?** A call sign is matched as it's printed, from the left, so
-  that card follows `DL`, and an exception for `S51AB` doesn't cover `S51AB/P`. If the club sorts
-  by the home call sign, volunteers have to look that one up.
-- **Are piles weighed?** They're only counted. A bundle's weight is its count times the weight of a
-  card, which is 3 g unless the manager gives another.
-- **May a light bundle be mailed?** The spec closes a bundle only at mailing weight, so a quiet
-  destination's cards wait until there are enough, or the manager lowers that weight. That can't go
-  under 100 g, so 33 usual cards or fewer can't be mailed, even if their destination is retired. The
-  alternative is to let a manager close a bundle by hand.
-- **Is mailing weight a target or a postal limit?** It's a target, so with the usual weights a bundle
-  closes at 2,001 g. A lower weight or a recount can leave one far heavier, and it isn't split. If
-  it's a limit, a bundle should close before the card that would take it over.
-- **Should a manager be able to undo a mistake?** A pile that's reported as 0 is missing for good,
-  and its cards can only come back as a new sack, so they're received twice. A sack that's entered
-  twice can only be reported as missing. A mistyped weight closes an open bundle, and correcting the
-  weight doesn't reopen it. The alternative is a recorded correction for each.
-- **Is a pile for unexpected cards worth keeping on every table?** It's never mailed, so a destination
-  that's alone on it is sorted once more. With a long tail of 100 destinations that's about 1% more
-  handling, but with two destinations on two piles it can be up to half. The alternative is to have
-  volunteers put such cards aside, off the table.
+None.
 
 ## Rules that must always hold
 1. Every call sign belongs to exactly one pile of my scheme. An exception beats any prefix, and a
@@ -39,22 +20,32 @@
 ## Other rules
 - An exception is one whole call sign. Call signs and prefixes are 1 to 32 letters, digits and
   slashes, in either case. A destination's code is 1 to 32 capitals, digits and hyphens.
+- A call sign is matched as it's given, from the left. So `DL/S51AB` follows `DL`, and an exception
+  for `S51AB` doesn't cover `S51AB/P`.
 - A prefix or an exception belongs to one destination. To move it, take it from the old one first.
 - A destination is never deleted. To retire it, save it with `"prefixes": []` and `"exceptions": []`,
   and it gets no pile in new schemes.
 - Expected volumes only matter in proportion to each other. 0 is planned as 1, and ties go by code.
 - A table holds 2 to 1,000 piles. A scheme assumes that later volunteers' tables are the same size.
 - If no destination stands out, a first pass may have only shared piles, since that's less work.
-- The last pile takes unknown call signs and cards that were put in the wrong box, and is never
-  mailed. If it has no destinations of its own, it becomes a held box, which waits for a manager.
+- Every table, however small, keeps its last pile for unknown call signs and cards that were put in
+  the wrong box. It's never mailed, so a destination that's alone on it is sorted once more. If it
+  has no destinations of its own, it becomes a held box, which waits for a manager.
 - A scheme is fixed when the box is claimed. The manager's later edits apply to later claims.
 - A claim doesn't expire. It ends with a report, a release or its holder's removal.
 - A report is final. If its total isn't the box's count, it's accepted and the difference is recorded.
   A mistyped pile is put right when its box is sorted or its bundle recounted, unless it was typed
-  as 0.
+  as 0. Those cards can only come back as a new sack, and are then received twice.
+- A sack can't be withdrawn. One that's entered twice can only be reported as missing.
 - A note is kept only with a difference, and an empty pile makes no box or bundle.
 - A pile joins its destination's oldest open bundle, and what doesn't fit goes on to the next.
-- New weights apply to a destination's open bundles, and may close them. A closed one keeps its own.
+- Piles are counted, not weighed. A bundle's weight is its count times the weight of a card.
+- Mailing weight is a target, not a limit. With the usual weights a bundle closes at 2,001 g. A lower
+  weight or a recount can leave one far heavier, and it isn't split.
+- A light bundle waits until it has enough cards, or the manager lowers its mailing weight. So one
+  under 100 g can't be mailed, even if its destination is retired.
+- New weights apply to a destination's open bundles, and may close them. A closed one keeps its own,
+  so correcting a weight reopens no bundle.
 - A recount without `expected` replaces whatever count the bundle has, so a pile that joined during
   it is recorded as missing. A null `expected` is refused.
 - If a recount finds a closed bundle under its own weight, it gets its destination's current

@@ -28,6 +28,16 @@ keeps its data in the folder `DATA` (data). With curl and Python, in another she
     api POST /boxes/1/report '{"counts":[700,240,58]}'  # bundle 1 closes, and pile 3 becomes box 2
     api GET /balance                                    # 2 cards are recorded as missing
 
+## Call signs and weights
+
+A call sign is matched as it's given, from the left, and the service doesn't pick the home call sign
+out of a longer one. For `DL/S51AB` or `S51AB/P`, a volunteer sorts by the home call sign, `S51AB`,
+and looks that one up.
+
+Mailing weight is a target, not a limit. A bundle closes with the card that reaches it, so it's
+usually a little over, and its weight is worked out from its count. If your club has a postal limit,
+set `mailing_grams` safely under it, with room for heavier cards and the packing.
+
 ## Handing over to a new manager
 
 A manager can remove any manager who was added before them, but not themselves or a later one. So
