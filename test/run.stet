@@ -33,6 +33,7 @@ fn save_destination(api: web.Client, number: Int, prefix_count: Int) {
   body = json.object()
     .put("name", "Bureau {number}")
     .put("prefixes", List.filled_by(prefix_count, i => longest_sign(number * prefix_count + i)))
+    .put("exceptions", List<Text>())
     .put("expected_cards", 1_000_000_000 / (number + 1))
     .put("mailing_grams", 100)
     .put("card_milligrams", 10_000)
@@ -67,14 +68,31 @@ fn report(api: web.Client, number: Int, counts: List<Int>) {
 // open.
 fn empty_bundles(api: web.Client) {
   _ = tasks.map_index(10_000, max_tasks: 32, i => {
-    _ = api.post_json<json.Tree>("/bundles/{i + 1}/recount", `{"cards":0}`)
+    _ = api.post_json<json.Tree>("/bundles/{i + 1}/recount", `{"cards":0,"expected":10}`)
   })
+}
+
+// Gives the first destination all the exceptions that there can be, and saves it without them.
+fn keep_most_exceptions(api: web.Client) {
+  required =
+    json.object().put("name", "Bureau").put("prefixes", List<Text>()).put("expected_cards", 1)
+  exceptions = List.filled_by(entry_count, longest_sign)
+  for body in [(copy required).put("exceptions", exceptions).finish(), required.finish()] {
+    began = Clock.monotonic()
+    _ = api.request("/destinations/D0", web.Request { method: "PUT", body: :json(body) })
+    Console.print("a save of {body.size} bytes took {Clock.monotonic() - began}")
+  }
+
+  if api.get_json<json.Tree>("/destinations/D0").at("exceptions").items().count() != entry_count {
+    panic("exceptions are lost")
+  }
 }
 
 fn sort_largest_sacks(api: web.Client) {
   save_destination(api, 0, entry_count)
   report(api, claim_sack(api, 2).0, [100_000, 0])
   empty_bundles(api)
+  keep_most_exceptions(api)
   report(api, claim_sack(api, 2).0, [100_000, 0])
 
   for number in 0..destination_count {
