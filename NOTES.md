@@ -54,8 +54,8 @@ None.
 - Every member sees all of the club's sorting. Records keep the name of a member who is removed.
 - A volunteer who forgets their password is removed and added again. A manager who does hands over
   to themselves under a new name.
-- A `MANAGER_NAME` is used once, in whatever case it's written. Giving a volunteer's name uses it up
-  too, and adds no manager, even after that volunteer is removed.
+- A `MANAGER_NAME` is used once, whatever its capitals. If a volunteer has that name at the time, no
+  manager is added, then or later. The server logs a warning, and starts all the same.
 - Limits: 500 destinations, 20,000 prefixes and exceptions in all, 50,000 cards in a sack, 100,000 in
   a report or a recount, and 20 claims for each member. Mailing weight is 100 g to 50 kg, and a card
   weighs 0.5 g to 10 g. A name or a label has up to 200 bytes, and a note 2,000.
