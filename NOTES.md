@@ -16,6 +16,12 @@ None.
 8. Saving a destination never changes a field that I left out.
 9. A recount that gives `expected` changes nothing unless the bundle has just that count.
 10. No manager can remove themselves or a later manager, so the club always has one.
+11. A mailed bundle is in exactly one shipment that hasn't been returned, addressed to its own
+    destination, and doesn't change until that is returned.
+12. A shipment is saved whole or not at all, with just the counts that I gave. Its figures are kept
+    for good, whatever later happens to its bundles.
+13. The balance's `mailed` equals the cards in shipments that haven't been returned, and the balance
+    still adds up.
 
 ## Other rules
 - An exception is one whole call sign. Call signs and prefixes are 1 to 32 letters, digits and
@@ -37,20 +43,30 @@ None.
   A mistyped pile is put right when its box is sorted or its bundle recounted, unless it was typed
   as 0. Those cards can only come back as a new sack, and are then received twice.
 - A sack can't be withdrawn. One that's entered twice can only be reported as missing.
-- A note is kept only with a difference, and an empty pile makes no box or bundle.
+- A report's or a recount's note is kept only with a difference. An empty pile makes no box or bundle.
 - A pile joins its destination's oldest open bundle, and what doesn't fit goes on to the next.
 - Piles are counted, not weighed. A bundle's weight is its count times the weight of a card.
 - Mailing weight is a target, not a limit. With the usual weights a bundle closes at 2,001 g. A lower
   weight or a recount can leave one far heavier, and it isn't split.
-- A light bundle waits until it has enough cards, or the manager lowers its mailing weight. So one
-  under 100 g can't be mailed, even if its destination is retired.
-- New weights apply to a destination's open bundles, and may close them. A closed one keeps its own,
-  so correcting a weight reopens no bundle.
+- A bundle's `started` is the time of the report that made it, and never changes, even if it's emptied
+  and filled again. One from before that was kept has none, and counts as old enough to be due.
+- A bundle is due if it's closed, or if it's open, has cards, and was started at least `days` times
+  24 hours ago by the server's clock.
+- Any bundle with cards can be mailed: open or closed, due or not, and of a retired destination too.
+  A shipment has no limit on its weight.
+- A bundle's grams are rounded down, and those of a shipment or of what's due add up the rounded ones.
+- The first bundle at fault, in the order given, refuses a shipment. A destination that doesn't exist
+  has no refusal of its own, since no bundle is that destination's.
+- A return is of a whole shipment, is final, and records no difference. A bundle that was closed when
+  it was mailed is closed, with its own weights. One that was open gets its destination's current
+  weights, and is open unless it reaches those.
+- New weights apply to a destination's open bundles, and may close them. A closed or mailed one keeps
+  its own, so correcting a weight reopens no bundle.
 - A recount without `expected` replaces whatever count the bundle has, so a pile that joined during
   it is recorded as missing. A null `expected` is refused.
 - If a recount finds a closed bundle under its own weight, it gets its destination's current
   weights, and is open again unless it reaches those. A recount that finds too many cards leaves
-  them in it. Mailing itself isn't tracked.
+  them in it. A mailed bundle can't be recounted, whatever count is `expected`.
 - Every member sees all of the club's sorting. Records keep the name of a member who is removed.
 - A volunteer who forgets their password is removed and added again. A manager who does hands over
   to themselves under a new name.
@@ -58,4 +74,5 @@ None.
   manager is added, then or later. The server logs a warning, and starts all the same.
 - Limits: 500 destinations, 20,000 prefixes and exceptions in all, 50,000 cards in a sack, 100,000 in
   a report or a recount, and 20 claims for each member. Mailing weight is 100 g to 50 kg, and a card
-  weighs 0.5 g to 10 g. A name or a label has up to 200 bytes, and a note 2,000.
+  weighs 0.5 g to 10 g. A name or a label has up to 200 bytes, and a note 2,000. A shipment has 1 to
+  200 different bundles, each of 1 to 100,000 cards.
