@@ -15,7 +15,12 @@ pub const usual_weights = Weights { mailing_grams: 2_000, card_milligrams: 3_000
 
 pub type Status = open | closed
 
-pub data Bundle { destination: Text, weights: Weights, cards: CardCount = 0 }
+pub data Bundle {
+  destination: Text,
+  weights: Weights,
+  cards: CardCount = 0,
+  started: Moment? = none,  // when the report that made it came, unless that wasn't yet kept
+}
 
 pub fn Bundle.cards_inside(self) -> Int { @cards }
 
@@ -36,7 +41,7 @@ fn Bundle.full_count(self) -> Int {
 pub fn Bundle.fill(edit self, offered: CardCount) -> CardCount {
   require @status() is :open and offered > 0
   claim 0 < result <= offered and @cards == old @cards + result
-  claim @destination == old @destination and @weights == old @weights
+  claim self == Bundle { ..old self, cards: @cards }
   claim result == offered or @status() is :closed
 
   // Without its last card, it would be under mailing weight.

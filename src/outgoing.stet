@@ -5,7 +5,7 @@ import ./card_box { CardCount }
 import ./ledger
 import ./records { Difference, Note }
 import ./stamp { Stamp }
-import ./state { State, is_filling }
+import ./state { State, has_right_start, is_filling }
 
 pub fn find(state: State, number: BundleNumber) -> Bundle { error.found(state.bundles.get(number)) }
 
@@ -13,21 +13,21 @@ pub fn find(state: State, number: BundleNumber) -> Bundle { error.found(state.bu
 pub data Share { bundle: BundleNumber, cards: CardCount, closes_it: Bool }
 
 // Adds a pile to its destination's oldest open bundle, and what doesn't fit to further ones.
-pub fn add_pile(edit state: State, destination: Str, cards: CardCount) -> List<Share> {
+pub fn add_pile(edit state: State, destination: Str, cards: CardCount, now: Moment) -> List<Share> {
   claim result.sum(share => share.cards) == cards
   claim state.bundles.sum_change(old state.bundles, Bundle.cards_inside) == cards
   claim identical(state, State { ..old state, bundles: state.bundles })
-  claim only_filled(old state, state)
+  claim only_filled(old state, state, now)
   claim are_saved(result, destination, old state, state)
 
   var shares = List<Share>(), left = cards
   while left > 0 {
     invariant shares.sum(share => share.cards) == cards - left
     invariant state.bundles.sum_change(old state.bundles, Bundle.cards_inside) == cards - left
-    invariant only_filled(old state, state)
+    invariant only_filled(old state, state, now)
     invariant are_saved(shares, destination, old state, state)
 
-    (number, found) = bundle_to_fill(state, destination)
+    (number, found) = bundle_to_fill(state, destination, now)
     var bundle = found
     taken = bundle.fill(left)
     shares.push(Share { bundle: number, cards: taken, closes_it: bundle.status() is :closed })
@@ -51,17 +51,20 @@ pub spec fn cards_in(state: State, number: BundleNumber) -> Int {
   state.bundles.row(number)?.cards else 0
 }
 
-// Whether all that happened to any bundle is that it was made or filled.
-pub spec fn only_filled(before: State, after: State) -> Bool {
+// Whether all that happened to any bundle is that it was made at that time, or filled.
+pub spec fn only_filled(before: State, after: State, time: Moment) -> Bool {
   every number: BundleNumber {
     (was, now) = (before.bundles.row(number), after.bundles.row(number))
     is_same_bundle = was?.destination == now?.destination and was?.weights == now?.weights
-    was == now or (is_filling(was, now) and (was is none or is_same_bundle))
+    was == now
+      or (is_filling(was, now)
+        and (was is none or is_same_bundle)
+        and has_right_start(was, now, time))
   }
 }
 
 // A new bundle is returned without being saved.
-fn bundle_to_fill(state: State, destination: Str) -> (BundleNumber, Bundle) {
+fn bundle_to_fill(state: State, destination: Str, now: Moment) -> (BundleNumber, Bundle) {
   open = state.bundles.all_with_key(it => it.destination, (destination, Status.open.name))
   if open.limit(1).keys().first() is some(number) {
     return (number, state.bundles.get(number) else panic("an index lists only rows that exist"))
@@ -69,7 +72,7 @@ fn bundle_to_fill(state: State, destination: Str) -> (BundleNumber, Bundle) {
 
   number = state.bundles.size() + 1
   if state.bundles.has(number) { panic("bundles are numbered without gaps") }
-  (number, Bundle { destination, weights: current_weights(state, destination) })
+  (number, Bundle { destination, weights: current_weights(state, destination), started: now })
 }
 
 fn current_weights(state: State, destination: Str) -> Weights {

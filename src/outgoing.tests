@@ -20,9 +20,9 @@ fn two_destinations(weights: Weights) -> State {
 
 test "a pile tops up its own destination's open bundle, and spills into new ones" {
   var state = two_destinations(ten_cards)
-  _ = add_pile(edit state, "ARI", 2)
-  _ = add_pile(edit state, "DARC", 7)
-  shares = add_pile(edit state, "DARC", 15)
+  _ = add_pile(edit state, "ARI", 2, Moment.epoch())
+  _ = add_pile(edit state, "DARC", 7, Moment.epoch())
+  shares = add_pile(edit state, "DARC", 15, Moment.epoch())
   expect shares == [
     Share { bundle: 2, cards: 3, closes_it: true },
     Share { bundle: 3, cards: 10, closes_it: true },
@@ -33,8 +33,8 @@ test "a pile tops up its own destination's open bundle, and spills into new ones
 
 test "a lower mailing weight closes an open bundle, and a higher one reopens none" {
   var state = two_destinations(twenty_cards)
-  _ = add_pile(edit state, "DARC", 12)
-  _ = add_pile(edit state, "ARI", 12)
+  _ = add_pile(edit state, "DARC", 12, Moment.epoch())
+  _ = add_pile(edit state, "ARI", 12, Moment.epoch())
   for weights in [ten_cards, twenty_cards] {
     reweigh(edit state, "DARC", weights)
     expect state.bundles.all().values().map(bundle => bundle.status()) == [:closed, :open]

@@ -13,7 +13,7 @@ import ./state { State }
 // `counts` has the cards on each pile of the box's scheme.
 pub fn report(edit state: State, number: BoxNumber, counts: [CardCount], note: Note, by: Stamp) {
   claim if succeeds { balances_but_for(old state, state, 0) }
-  claim outgoing.only_filled(old state, state)
+  claim outgoing.only_filled(old state, state, by.at)
 
   // It's accepted just if it's from the box's holder, and has a believable count for each pile.
   claim succeeds
@@ -55,7 +55,7 @@ pub fn report(edit state: State, number: BoxNumber, counts: [CardCount], note: N
   var moves = List<Move>()
   for at, cards in counts {
     invariant balances_but_for(old state, state, counted - counts[..at].sum(count => Int(count)))
-    invariant outgoing.only_filled(old state, state)
+    invariant outgoing.only_filled(old state, state, by.at)
     invariant moves.all(move => is_right(move, number, scheme.piles, state))
     invariant empties_piles(moves, counts[..at])
     invariant bundles_follow(moves, old state, state)
@@ -151,7 +151,7 @@ fn put_away(edit state: State, pile: CountedPile, by: Stamp) -> List<Move> {
 
   match pile.contents {
     :finished(destination) => {
-      shares = outgoing.add_pile(edit state, destination, pile.cards)
+      shares = outgoing.add_pile(edit state, destination, pile.cards, by.at)
       shares.map(share => Move.bundle(ToBundle {
         pile: pile.number,
         cards: share.cards,

@@ -130,6 +130,11 @@ pub fn is_filling(was: Bundle?, now: Bundle?) -> Bool {
   was?.status() != :closed and (cards == had or (cards > had and was_light))
 }
 
+// Whether a new bundle was started at that time, or an older one still has its own start.
+pub fn has_right_start(was: Bundle?, now: Bundle?, time: Moment) -> Bool {
+  if was is some(bundle) { now?.started == bundle.started } else { now?.started == time }
+}
+
 // Whether the difference has both a bundle's old count and its new one. The bundle keeps its
 // weights unless the new count falls short of them.
 fn is_recount(difference: Difference?, number: BundleNumber, was: Bundle?, now: Bundle?) -> Bool {
@@ -259,6 +264,11 @@ pub State is saved_state.Stored {
 
     kept_bundles = tx.keeps_rule("a bundle keeps its destination for good", bundles_stay)
     proved require kept_bundles
+
+    starts_stay =
+      bundles.all_changes(before.bundles, (_, was, now) => has_right_start(was, now, tx.now))
+    kept_starts = tx.keeps_rule("a bundle is started once, when it's made", starts_stay)
+    proved require kept_starts
 
     new_difference = differences.get(before.differences.size() + 1)
     filled_in_order = bundles.all_changes(before.bundles, (number, was, now) => {

@@ -20,7 +20,12 @@ fn State.put_box(edit self, number: BoxNumber, status: Status, by: Str) {
 }
 
 fn State.put_bundle(edit self, number: BundleNumber, cards: CardCount) {
-  @bundles.put(number, Bundle { destination: "D0", weights: usual_weights, cards })
+  @bundles.put(number, Bundle {
+    destination: "D0",
+    weights: usual_weights,
+    cards,
+    started: Moment.epoch(),
+  })
 }
 
 fn difference(of: Counted, expected: CardCount, counted: CardCount) -> Difference {
@@ -144,7 +149,8 @@ test "a recount records both counts, and changes no weights that the new one rea
 
   expect breaks("only fills", "maja", state => {
     state.raise_mailing_weight()
-    state.bundles.put(1, Bundle { destination: "D0", weights: heavier, cards: 670 })
+    state.put_bundle(1, 670)
+    _ = state.bundles.update(1, bundle => { bundle.weights = heavier })
     state.differences.put(2, difference(:bundle(1), 667, 670))
   })
 }
@@ -190,6 +196,15 @@ test "a bundle keeps its destination, and isn't removed" {
   expect breaks("its destination for good", "maja", state => {
     state.bundles.remove(2)
     state.put_bundle(3, 10)
+  })
+}
+
+test "a bundle is started when it's made, and that never changes" {
+  number = each(1, 2, 3)
+  started: Moment? = each(none, some(Moment.epoch() + 1s))
+  expect breaks("started once", "maja", state => {
+    if number == 3 { state.put_bundle(3, 0) }
+    _ = state.bundles.update(number, bundle => { bundle.started = started })
   })
 }
 

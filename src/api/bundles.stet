@@ -24,6 +24,7 @@ data BundleReply is Json {
   cards: Int,
   grams: Int,  // rounded down, so that an open bundle never seems to have reached its weight
   mailing_grams: Int,
+  started: Moment?,
 }
 
 fn BundleReply.of(number: BundleNumber, bundle: Bundle) -> BundleReply {
@@ -34,6 +35,7 @@ fn BundleReply.of(number: BundleNumber, bundle: Bundle) -> BundleReply {
     cards: bundle.cards,
     grams: bundle.milligrams() / 1_000,
     mailing_grams: bundle.weights.mailing_grams,
+    started: bundle.started,
   }
 }
 

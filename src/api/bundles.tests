@@ -150,3 +150,19 @@ test "the count that a recount corrects is 0 to 100,000, and isn't null" {
     expect maja.post("/bundles/3/recount", `{"cards":1,"expected":0}`).status() == 404
   })
 }
+
+test "a bundle shows the time of the report that made it, whatever happens to it later" {
+  with_club((People { maja, ana, .. }) => {
+    _ = club.sort(ana, 1, [600, 400])
+    started = ana.get("/boxes/1").text_at("changed.at")
+    expect ana.get("/bundles/1").text_at("started") == started
+
+    scenarios.move_clock(1h)
+    expect maja.post("/bundles/1/recount", `{"cards":0}`).text_at("started") == started
+    later = club.receive(maja, 700)
+    _ = club.sort(ana, later, [700, 0])
+    expect ana.get("/bundles/1").text_at("started") == started
+    expect ana.get("/bundles/2").text_at("started")
+      == ana.get("/boxes/{later}").text_at("changed.at")
+  })
+}
