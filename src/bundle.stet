@@ -26,6 +26,9 @@ pub fn Bundle.cards_inside(self) -> Int { @cards }
 
 pub fn Bundle.milligrams(self) -> Int { @cards * @weights.card_milligrams }
 
+// It's rounded down, so that an open bundle never seems to have reached its weight.
+pub fn Bundle.grams(self) -> Int { @milligrams() / 1_000 }
+
 pub fn Bundle.status(self) -> Status {
   claim (result is :closed) == (@cards * @weights.card_milligrams >= @weights.mailing_grams * 1_000)
 

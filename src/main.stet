@@ -13,6 +13,7 @@ import ./api/boxes
 import ./api/bundles
 import ./api/claims
 import ./api/destinations
+import ./api/due
 import ./api/reports
 import ./outgoing
 import ./queue
@@ -31,6 +32,7 @@ fn add_routes(edit router: http.Router<Text>) {
   claims.add_routes(edit router)
   reports.add_routes(edit router)
   bundles.add_routes(edit router)
+  due.add_routes(edit router)
   audit.add_routes(edit router)
   router.health("/healthz", () => true)
 }

@@ -22,7 +22,7 @@ data BundleReply is Json {
   destination: Text,
   status: Status,
   cards: Int,
-  grams: Int,  // rounded down, so that an open bundle never seems to have reached its weight
+  grams: Int,
   mailing_grams: Int,
   started: Moment?,
 }
@@ -33,7 +33,7 @@ fn BundleReply.of(number: BundleNumber, bundle: Bundle) -> BundleReply {
     destination: bundle.destination,
     status: bundle.status(),
     cards: bundle.cards,
-    grams: bundle.milligrams() / 1_000,
+    grams: bundle.grams(),
     mailing_grams: bundle.weights.mailing_grams,
     started: bundle.started,
   }

@@ -63,6 +63,37 @@ pub fn with_two_bundles(scene: fn(TestClient, TestClient)) {
   })
 }
 
+// Runs a scene with Maja and Ana. DARC has bundles 1 and 2 closed with 100 cards each, and bundle 3
+// open with 30. ZRS has bundle 4 open with 30. Every card weighs 3 g.
+pub fn with_four_bundles(scene: fn(TestClient, TestClient)) {
+  with_server(() => {
+    maja = log_in("maja")
+    ana = add_volunteer(maja, "ana")
+    set_german_weights(maja, 300, 3_000)
+    save_destination(maja, "ZRS", ["S5"], 300)
+    _ = sort(ana, receive(maja, 260), [230, 30, 0])
+    scene(maja, ana)
+  })
+}
+
+// Runs a scene with Maja and Ana, in which DARC's bundle 1 has 38 cards and weighs 102.6 g, and its
+// bundle 2 has one card of 2.7 g.
+pub fn with_uneven_bundles(scene: fn(TestClient, TestClient)) {
+  with_server(() => {
+    maja = log_in("maja")
+    ana = add_volunteer(maja, "ana")
+    set_german_weights(maja, 100, 2_700)
+    _ = sort(ana, receive(maja, 39), [39, 0])
+    scene(maja, ana)
+  })
+}
+
+pub fn set_german_weights(manager: TestClient, mailing_grams: Int, card_milligrams: Int) {
+  germany = json.object().put("name", "Germany").put("prefixes", ["DL"]).put("expected_cards", 900)
+  body = germany.put("mailing_grams", mailing_grams).put("card_milligrams", card_milligrams)
+  expect manager.put("/destinations/DARC", body.finish()).status() is 200 | 201
+}
+
 pub fn claim_box(member: TestClient, number: Int, piles: Int) -> Reply {
   member.post("/boxes/{number}/claim", json.object().put("piles", piles).finish())
 }
