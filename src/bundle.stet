@@ -1,5 +1,6 @@
 // The cards that are mailed to one destination together.
 import ./card_box { CardCount }
+import ./shipment { ShipmentNumber }
 
 // Bundles are numbered from 1, since people have to write the number on the bundle.
 pub type BundleNumber = Int
@@ -13,16 +14,21 @@ pub data Weights { mailing_grams: MailingGrams, card_milligrams: CardMilligrams 
 // The usual limit on a letter abroad, and the weight of a usual card.
 pub const usual_weights = Weights { mailing_grams: 2_000, card_milligrams: 3_000 }
 
-pub type Status = open | closed
+pub type Status = open | closed | mailed
 
 pub data Bundle {
   destination: Text,
   weights: Weights,
   cards: CardCount = 0,
   started: Moment? = none,  // when the report that made it came, unless that wasn't yet kept
+  shipment: ShipmentNumber? = none,  // the one that it's mailed in
 }
 
 pub fn Bundle.cards_inside(self) -> Int { @cards }
+
+pub fn Bundle.cards_mailed(self) -> Int {
+  if @shipment is none { 0 } else { @cards }
+}
 
 pub fn Bundle.milligrams(self) -> Int { @cards * @weights.card_milligrams }
 
@@ -30,8 +36,12 @@ pub fn Bundle.milligrams(self) -> Int { @cards * @weights.card_milligrams }
 pub fn Bundle.grams(self) -> Int { @milligrams() / 1_000 }
 
 pub fn Bundle.status(self) -> Status {
-  claim (result is :closed) == (@cards * @weights.card_milligrams >= @weights.mailing_grams * 1_000)
+  claim (result is :mailed) == (@shipment is not none)
+  claim if @shipment is none {
+    (result is :closed) == (@cards * @weights.card_milligrams >= @weights.mailing_grams * 1_000)
+  }
 
+  if @shipment is not none { return :mailed }
   if @cards >= @full_count() { :closed } else { :open }
 }
 

@@ -13,11 +13,12 @@ test "an open bundle is due exactly that many times 24 hours after it was starte
   expect not is_due(bundle_of(666, march), days, march + 1h * hours - 1ms)
 }
 
-test "a closed bundle is always due, and an empty one never is" {
+test "a closed bundle is always due, and an empty or mailed one never is" {
   (days, started): (Days, Moment?) = (each(0, 3_650), each(none, some(march)))
   now = march + 24h * each(-1, 0, 100_000)
   expect is_due(bundle_of(667, started), days, now)
   expect not is_due(bundle_of(0, started), days, now)
+  expect not is_due(Bundle { ..bundle_of(each(5, 667), started), shipment: 1 }, days, now)
 }
 
 expect is_due(bundle_of(1, none), 3_650, Moment.epoch())

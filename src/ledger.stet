@@ -12,7 +12,7 @@ pub fn record(edit state: State, take difference: Difference) {
   }
 }
 
-// `received + extra - missing` equals the sum of the other four.
+// `received + extra - missing` equals the sum of the other five.
 pub data Balance {
   received: Int = 0,
   extra: Int = 0,
@@ -20,6 +20,7 @@ pub data Balance {
   in_boxes: Int = 0,
   in_open_bundles: Int = 0,
   in_closed_bundles: Int = 0,
+  mailed: Int = 0,
   written_off: Int = 0,
 }
 
@@ -30,10 +31,15 @@ pub fn balance(state: State) -> Balance {
   claim result.received == state.boxes.sum(CardBox.cards_received)
   claim result.extra - result.missing == state.differences.sum(Difference.extra_cards)
   claim result.in_boxes + result.written_off == state.boxes.sum(CardBox.cards_inside)
-  claim result.in_open_bundles + result.in_closed_bundles == state.bundles.sum(Bundle.cards_inside)
+  claim result.in_open_bundles + result.in_closed_bundles + result.mailed
+    == state.bundles.sum(Bundle.cards_inside)
   claim if state.is_balanced() {
     result.received + result.extra - result.missing
-      == result.in_boxes + result.written_off + result.in_open_bundles + result.in_closed_bundles
+      == result.in_boxes
+        + result.written_off
+        + result.in_open_bundles
+        + result.in_closed_bundles
+        + result.mailed
   }
 
   var totals = Balance {}
@@ -62,6 +68,7 @@ pub fn balance(state: State) -> Balance {
     invariant bundles_left == _rest.rows_left()
     invariant totals.in_open_bundles
         + totals.in_closed_bundles
+        + totals.mailed
         + total(bundles_left, Bundle.cards_inside)
       == state.bundles.sum(Bundle.cards_inside)
 
@@ -71,6 +78,7 @@ pub fn balance(state: State) -> Balance {
     match bundle.status() {
       :open => totals.in_open_bundles += bundle.cards
       :closed => totals.in_closed_bundles += bundle.cards
+      :mailed => totals.mailed += bundle.cards
     }
   }
 

@@ -15,6 +15,7 @@ import ./api/claims
 import ./api/destinations
 import ./api/due
 import ./api/reports
+import ./api/shipments
 import ./outgoing
 import ./queue
 import ./scheme { Scheme }
@@ -33,6 +34,7 @@ fn add_routes(edit router: http.Router<Text>) {
   reports.add_routes(edit router)
   bundles.add_routes(edit router)
   due.add_routes(edit router)
+  shipments.add_routes(edit router)
   audit.add_routes(edit router)
   router.health("/healthz", () => true)
 }

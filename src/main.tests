@@ -112,6 +112,12 @@ fn set_up(name: Str) -> Customer {
   expect maja.post("/boxes/{held[0]}/requeue", "").status() == 200
   expect maja.post("/boxes/{held[1]}/write-off", "").status() == 200
 
+  bundle = club.sort(volunteer, club.receive(maja, 2), [2, 0]).int_at("moves.0.number")
+  expect maja.post("/bundles/{bundle}/recount", `{"cards":2}`).status() == 200
+  expect club.mail_bundles(maja, "DARC", [(bundle, 2)]).status() == 201
+  _ = club.sort(volunteer, club.receive(maja, 2), [2, 0])
+  expect volunteer.get("/due?days=0").status() == 200
+
   claimed = club.receive(maja, 3)
   expect club.claim_box(volunteer, claimed, piles: 2).status() == 201
   expect volunteer.get("/boxes/{claimed}/lookup?call=DL1AB").status() == 200
@@ -128,6 +134,7 @@ fn set_up(name: Str) -> Customer {
       "POST /boxes/:number/requeue",
       "POST /boxes/:number/write-off",
       "POST /bundles/:number/recount",
+      "POST /shipments",
     ],
   }
 }

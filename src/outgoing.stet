@@ -9,6 +9,10 @@ import ./state { State, has_right_start, is_filling }
 
 pub fn find(state: State, number: BundleNumber) -> Bundle { error.found(state.bundles.get(number)) }
 
+pub fn already_mailed() -> error.Error {
+  error.conflict("The bundle has been mailed.", code: "already_mailed")
+}
+
 // The part of a pile that went into one bundle.
 pub data Share { bundle: BundleNumber, cards: CardCount, closes_it: Bool }
 
@@ -120,11 +124,13 @@ pub fn recount(
 ) {
   claim succeeds
     == ((old state).bundles.row(number) is some(was)
+      and was.shipment is none
       and (expected is none or expected == was.cards))
   claim if fails { identical(state, old state) }
   claim if succeeds { state.bundles.row(number)?.cards == counted }
 
   var bundle = find(state, number)
+  if bundle.status() is :mailed { fail already_mailed() }
   if expected is some(count) and count != bundle.cards {
     stale = error.conflict("isn't the bundle's present count", code: "count_changed")
     fail error.with_field(stale, "expected")

@@ -9,6 +9,7 @@ import ./destination { Destination }
 import ./directory { Entry, Kind }
 import ./records { Difference, Move }
 import ./scheme { Scheme }
+import ./shipment { Shipment, ShipmentNumber }
 
 pub data DestinationIndexes { prefix: store.Index<Text>, exception: store.Index<Text> }
 
@@ -56,6 +57,7 @@ pub type State {
   pub bundles: store.Table<BundleNumber, Bundle, store.InMemory, BundleIndexes> = store.Table(),
   pub reports: store.Table<BoxNumber, List<Move>> = store.Table(),  // of the sorted boxes
   pub differences: store.Table<Int, Difference> = store.Table(),    // in order, from 1
+  pub shipments: store.Table<ShipmentNumber, Shipment> = store.Table(),
 }
 
 pub State is store.Tables
@@ -127,7 +129,9 @@ pub fn is_filling(was: Bundle?, now: Bundle?) -> Bool {
   Bundle { weights, cards, .. } = now else return false
   had = was?.cards else 0
   was_light = (cards - 1) * weights.card_milligrams < weights.mailing_grams * 1_000
-  was?.status() != :closed and (cards == had or (cards > had and was_light))
+  was?.status() is none | some(:open)
+    and now?.shipment is none
+    and (cards == had or (cards > had and was_light))
 }
 
 // Whether a new bundle was started at that time, or an older one still has its own start.
@@ -142,9 +146,17 @@ fn is_recount(difference: Difference?, number: BundleNumber, was: Bundle?, now: 
   bundle = was else return false
   is_short = Bundle { ..bundle, cards: counted }.status() is :open
   of == :bundle(number)
+    and bundle.shipment is none
+    and now?.shipment is none
     and expected == bundle.cards
     and now?.cards == counted
     and (now?.weights == bundle.weights or is_short)
+}
+
+// Whether all that happened to a bundle is that it was put in a shipment.
+fn is_mailing(was: Bundle?, now: Bundle?) -> Bool {
+  bundle = now else return false
+  bundle.shipment is not none and was == Bundle { ..bundle, shipment: none }
 }
 
 fn State.scheme_suits_box(self, number: BoxNumber) -> Bool {
@@ -202,7 +214,7 @@ pub State is saved_state.Stored {
   keeps_members = true
 
   fn rules(before: State, after: State, edit tx: Tx) {
-    State { destinations, boxes, schemes, bundles, reports, differences } = after
+    State { destinations, boxes, schemes, bundles, reports, differences, .. } = after
 
     received = boxes.total_change(before.boxes, CardBox.cards_received)
     recorded = differences.total_change(before.differences, Difference.extra_cards)
@@ -272,11 +284,11 @@ pub State is saved_state.Stored {
 
     new_difference = differences.get(before.differences.size() + 1)
     filled_in_order = bundles.all_changes(before.bundles, (number, was, now) => {
-      is_filling(was, now) or is_recount(new_difference, number, was, now)
+      is_filling(was, now) or is_recount(new_difference, number, was, now) or is_mailing(was, now)
     })
 
     kept_filling = tx.keeps_rule(
-      "but for a recount, a bundle only fills, and stops at the card that closes it",
+      "but for a recount or the mail, a bundle only fills, and stops at the card that closes it",
       filled_in_order,
     )
     proved require kept_filling

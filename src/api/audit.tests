@@ -32,3 +32,11 @@ test "each count that doesn't match is recorded, and the balance accounts for ev
     }
   })
 }
+
+test "mailed cards leave the balance's open and closed figures" {
+  club.with_four_bundles((maja, ana) => {
+    expect club.mail_bundles(maja, "DARC", [(1, 100), (3, 30)]).status() == 201
+    expect json.decode<Balance>(ana.get("/balance").body)
+      == Balance { received: 260, in_open_bundles: 30, in_closed_bundles: 100, mailed: 130 }
+  })
+}

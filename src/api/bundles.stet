@@ -7,6 +7,7 @@ import ../card_box { CardCount }
 import ../destination { Code }
 import ../outgoing
 import ../records { Note }
+import ../shipment { ShipmentNumber }
 import ../stamp { Stamp }
 import ../state { database }
 import ./paging { Page, Paging }
@@ -25,6 +26,7 @@ data BundleReply is Json {
   grams: Int,
   mailing_grams: Int,
   started: Moment?,
+  shipment: ShipmentNumber?,
 }
 
 fn BundleReply.of(number: BundleNumber, bundle: Bundle) -> BundleReply {
@@ -36,6 +38,7 @@ fn BundleReply.of(number: BundleNumber, bundle: Bundle) -> BundleReply {
     grams: bundle.grams(),
     mailing_grams: bundle.weights.mailing_grams,
     started: bundle.started,
+    shipment: bundle.shipment,
   }
 }
 

@@ -1,5 +1,5 @@
 // What the routes' tests share: a simulated server, and its people.
-import json
+import json { Json }
 import server/scenarios { Reply, TestClient, anonymous, as_user }
 import ../main
 
@@ -101,6 +101,17 @@ pub fn claim_box(member: TestClient, number: Int, piles: Int) -> Reply {
 pub fn report(member: TestClient, number: Int, counts: List<Int>) -> Reply {
   member.post("/boxes/{number}/report", json.object().put("counts", counts).finish())
 }
+
+// Each bundle is its number and its cards.
+pub fn mail_bundles(manager: TestClient, destination: Str, bundles: [(Int, Int)]) -> Reply {
+  given = bundles.map(((number, cards)) => Counted { number, cards })
+  manager.post(
+    "/shipments",
+    json.object().put("destination", destination).put("bundles", given).finish(),
+  )
+}
+
+data Counted is Json { number: Int, cards: Int }
 
 // Claims a box for a table with a pile for each count, and reports them.
 pub fn sort(member: TestClient, number: Int, counts: List<Int>) -> Reply {

@@ -1,0 +1,91 @@
+import server/scenarios { Reply, TestClient }
+import ./club { mail_bundles, with_four_bundles }
+
+with scenarios
+
+// A list's numbers, in order.
+fn listed(member: TestClient, path: Str) -> List<Int> {
+  reply = member.get(path)
+  List.filled_by(reply.int_at("items.size"), at => reply.int_at("items.{at}.number"))
+}
+
+fn refusal(reply: Reply) -> Text { "{reply.status()} {reply.text_at("error")}" }
+
+// A bundle's status, cards and grams.
+fn bundle_at(member: TestClient, number: Int) -> Text {
+  reply = member.get("/bundles/{number}")
+  "{reply.text_at("status")} {reply.int_at("cards")} {reply.int_at("grams")}"
+}
+
+test "a shipment records its bundles, which are then mailed" {
+  with_four_bundles((maja, ana) => {
+    body = `{"destination":"DARC","bundles":[{"number":3,"cards":30},{"number":1,"cards":100}],"note":"RR123SI"}`
+    mailed = maja.post("/shipments", body)
+    expect mailed.status() == 201 and mailed.text_at("by.name") == "maja"
+    expect mailed.is_time_near("by.at", 0s)
+    expect mailed.body
+      == `{"number":1,"destination":"DARC","status":"mailed","bundles":[{"number":1,"cards":100,"grams":300},{"number":3,"cards":30,"grams":90}],"cards":130,"grams":390,"note":"RR123SI","by":`
+        + "{mailed.json_at("by")}}"
+    expect ana.get("/shipments/1").body == mailed.body and ana.get("/shipments/2").status() == 404
+
+    expect bundle_at(ana, 3) == "mailed 30 90" and ana.get("/bundles/3").int_at("shipment") == 1
+    expect listed(ana, "/bundles?status=mailed&destination=DARC") == [3, 1]
+    expect listed(ana, "/bundles?status=closed") == [2] and listed(ana, "/bundles") == [4]
+  })
+}
+
+test "the first bundle at fault refuses the whole shipment, for the first of its faults" {
+  with_four_bundles((maja, _) => {
+    expect mail_bundles(maja, "DARC", [(2, 100)]).status() == 201
+    cases: List<(Text, List<(Int, Int)>, Text, Int)> = [
+      ("DARC", [(1, 100), (0, 1)], "404 not_found", 1),
+      ("ZRS", [(4, 30), (2, 99)], "409 already_mailed", 1),
+      ("DARC", [(3, 30), (1, 100), (4, 29)], "409 wrong_destination", 2),
+      ("NOWHERE", [(1, 100)], "409 wrong_destination", 0),
+      ("DARC", [(3, 31), (9, 1), (1, 99)], "409 count_changed", 0),
+      ("DARC", [(1, 100_000)], "409 count_changed", 0),
+    ]
+    for (destination, bundles, answer, at) in cases {
+      refused = mail_bundles(maja, destination, bundles)
+      expect refusal(refused) == answer and refused.text_at("field") == "bundles[{at}]"
+    }
+
+    expect listed(maja, "/bundles?status=mailed") == [2]
+      and maja.get("/shipments/2").status() == 404
+  })
+}
+
+test "a shipment takes 1 to 200 different bundles, each with 1 to 100,000 cards" {
+  with_four_bundles((maja, _) => {
+    malformed: List<List<(Int, Int)>> = [
+      [],
+      [(9, 1), (1, 100), (3, 30), (1, 99)],
+      [(9, 1), (1, 0)],
+      [(1, 100_001)],
+      List.filled_by(201, at => (at + 5, 1)),
+    ]
+    for bundles in malformed { expect mail_bundles(maja, "DARC", bundles).status() == 400 }
+    expect mail_bundles(maja, "darc", [(1, 100)]).status() == 400
+    expect mail_bundles(maja, "DARC", List.filled_by(200, at => (at + 5, 1))).status() == 404
+  })
+}
+
+test "no pile, new weight or recount touches a mailed bundle" {
+  with_four_bundles((maja, ana) => {
+    expect mail_bundles(maja, "DARC", [(3, 30)]).status() == 201
+    expect club.sort(ana, club.receive(maja, 10), [10, 0, 0]).int_at("moves.0.number") == 5
+    club.set_german_weights(maja, 100, 4_000)
+    for body in [`{"cards":29}`, `{"cards":30,"expected":30}`, `{"cards":29,"expected":7}`] {
+      expect refusal(maja.post("/bundles/3/recount", body)) == "409 already_mailed"
+    }
+
+    expect bundle_at(ana, 3) == "mailed 30 90" and bundle_at(ana, 5) == "open 10 40"
+  })
+}
+
+test "a retired destination's bundles can be mailed, and a shipment adds up the grams that they show" {
+  club.with_uneven_bundles((maja, _) => {
+    club.save_destination(maja, "DARC", [], 0)
+    expect mail_bundles(maja, "DARC", [(1, 38), (2, 1)]).int_at("grams") == 104
+  })
+}
