@@ -114,6 +114,8 @@ fn set_up(name: Str) -> Customer {
 
   bundle = club.sort(volunteer, club.receive(maja, 2), [2, 0]).int_at("moves.0.number")
   expect maja.post("/bundles/{bundle}/recount", `{"cards":2}`).status() == 200
+  returned = club.mail_bundles(maja, "DARC", [(bundle, 2)]).int_at("number")
+  expect maja.post("/shipments/{returned}/return", "").status() == 200
   expect club.mail_bundles(maja, "DARC", [(bundle, 2)]).status() == 201
   _ = club.sort(volunteer, club.receive(maja, 2), [2, 0])
   expect volunteer.get("/due?days=0").status() == 200
@@ -135,6 +137,7 @@ fn set_up(name: Str) -> Customer {
       "POST /boxes/:number/write-off",
       "POST /bundles/:number/recount",
       "POST /shipments",
+      "POST /shipments/:number/return",
     ],
   }
 }

@@ -112,8 +112,7 @@ pub fn reweigh(edit state: State, destination: Str, weights: Weights) {
 }
 
 // `expected` is the count that the manager means to correct, since a pile may have joined
-// meanwhile. A bundle that turns out to be under the weight that it closed at goes by its
-// destination's weights again, and is open unless it reaches those.
+// meanwhile.
 pub fn recount(
   edit state: State,
   number: BundleNumber,
@@ -129,7 +128,7 @@ pub fn recount(
   claim if fails { identical(state, old state) }
   claim if succeeds { state.bundles.row(number)?.cards == counted }
 
-  var bundle = find(state, number)
+  bundle = find(state, number)
   if bundle.status() is :mailed { fail already_mailed() }
   if expected is some(count) and count != bundle.cards {
     stale = error.conflict("isn't the bundle's present count", code: "count_changed")
@@ -144,7 +143,12 @@ pub fn recount(
     by,
   })
 
-  bundle.cards = counted
+  put_back(edit state, number, Bundle { ..bundle, cards: counted })
+}
+
+// Saves a bundle that was recounted or returned. If it's under its own weight, it goes by its
+// destination's weights again, and is open unless it reaches those.
+pub fn put_back(edit state: State, number: BundleNumber, take bundle: Bundle) {
   if bundle.status() is :open { bundle.weights = current_weights(state, bundle.destination) }
   state.bundles.put(number, bundle)
 }

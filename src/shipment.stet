@@ -25,9 +25,12 @@ pub data Shipment {
   bundles: List<Line>,  // lowest number first
   note: Note,
   by: Stamp,
+  returned_by: Stamp? = none,
 }
 
-pub fn Shipment.status(self) -> Status { :mailed }
+pub fn Shipment.status(self) -> Status {
+  if @returned_by is none { :mailed } else { :returned }
+}
 
 pub fn Shipment.cards(self) -> Int { @bundles.sum(line => Int(line.cards)) }
 

@@ -1,4 +1,4 @@
-// How bundles leave the club.
+// How bundles leave the club, and come back.
 import error
 import json { Json }
 import ./bundle { Bundle, BundleNumber }
@@ -67,4 +67,19 @@ fn refusal(found: Bundle?, destination: Str, cards: PackedCards) -> error.Error?
   }
 
   none
+}
+
+// Records that a shipment was returned, and makes its bundles the club's again.
+pub fn take_back(edit state: State, number: ShipmentNumber, by: Stamp) {
+  shipment = find(state, number)
+  if shipment.status() is :returned {
+    fail error.conflict("The shipment has been returned.", code: "already_returned")
+  }
+
+  for line in shipment.bundles {
+    bundle = state.bundles.get(line.number) else panic("bundles are never removed")
+    outgoing.put_back(edit state, line.number, Bundle { ..bundle, shipment: none })
+  }
+
+  state.shipments.put(number, Shipment { ..shipment, returned_by: by })
 }

@@ -159,6 +159,17 @@ fn is_mailing(was: Bundle?, now: Bundle?) -> Bool {
   bundle.shipment is not none and was == Bundle { ..bundle, shipment: none }
 }
 
+// Whether a bundle left its shipment with its count. It keeps its weights if it was closed.
+fn is_return(was: Bundle?, now: Bundle?) -> Bool {
+  mailed = was else return false
+  bundle = now else return false
+  was_open = Bundle { ..mailed, shipment: none }.status() is :open
+  mailed.shipment is not none
+    and bundle.shipment is none
+    and bundle.cards == mailed.cards
+    and (bundle.weights == mailed.weights or was_open)
+}
+
 fn State.scheme_suits_box(self, number: BoxNumber) -> Bool {
   @schemes.has(number) == (@boxes.get(number)?.status == :claimed)
 }
@@ -284,7 +295,10 @@ pub State is saved_state.Stored {
 
     new_difference = differences.get(before.differences.size() + 1)
     filled_in_order = bundles.all_changes(before.bundles, (number, was, now) => {
-      is_filling(was, now) or is_recount(new_difference, number, was, now) or is_mailing(was, now)
+      is_filling(was, now)
+        or is_recount(new_difference, number, was, now)
+        or is_mailing(was, now)
+        or is_return(was, now)
     })
 
     kept_filling = tx.keeps_rule(
@@ -295,7 +309,7 @@ pub State is saved_state.Stored {
 
     weights_are_current = bundles.all_changes(before.bundles, (_, was, now) => {
       bundle = now else return true
-      is_reopened = was?.status() == :closed and bundle.status() is :open
+      is_reopened = was?.status() != :open and bundle.status() is :open
       (was?.weights == bundle.weights and not is_reopened)
         or after.weights_of(bundle.destination) == bundle.weights
     })

@@ -12,6 +12,7 @@ import ../state { database }
 pub fn add_routes(edit router: http.Router<Text>) {
   router.read("GET /shipments/:number", show)
   router.write("POST /shipments", mail)
+  router.write("POST /shipments/:number/return", take_back)
 }
 
 data ShipmentReply is Json {
@@ -23,12 +24,13 @@ data ShipmentReply is Json {
   grams: Int,
   note: Note,
   by: Stamp,
+  returned_by: Stamp?,
 }
 
 fn ShipmentReply.of(number: ShipmentNumber, shipment: Shipment) -> ShipmentReply {
-  Shipment { destination, bundles, note, by } = shipment
+  Shipment { destination, bundles, note, by, returned_by } = shipment
   (status, cards, grams) = (shipment.status(), shipment.cards(), shipment.grams())
-  ShipmentReply { number, destination, status, bundles, cards, grams, note, by }
+  ShipmentReply { number, destination, status, bundles, cards, grams, note, by, returned_by }
 }
 
 fn show(_: SignedIn<Text>, number: ShipmentNumber) -> ShipmentReply {
@@ -41,5 +43,12 @@ fn mail(caller: Staff<Text>, request: Request, body: NewShipment) -> Response {
   database.write(request, caller, (state, tx) => {
     number = shipping.mail(edit state, body.destination, body.bundles, body.note, Stamp.of(tx))
     http.json_of(201, ShipmentReply.of(number, shipping.find(state, number)))
+  })
+}
+
+fn take_back(caller: Staff<Text>, request: Request, number: ShipmentNumber) -> Response {
+  database.write(request, caller, (state, tx) => {
+    shipping.take_back(edit state, number, Stamp.of(tx))
+    http.json_of(200, ShipmentReply.of(number, shipping.find(state, number)))
   })
 }

@@ -89,3 +89,37 @@ test "a retired destination's bundles can be mailed, and a shipment adds up the 
     expect mail_bundles(maja, "DARC", [(1, 38), (2, 1)]).int_at("grams") == 104
   })
 }
+
+test "a return is recorded once, and gives the bundles back to be mailed anew" {
+  with_four_bundles((maja, ana) => {
+    before = [ana.get("/bundles/1").body, ana.get("/bundles/3").body, ana.get("/balance").body]
+    mailed = mail_bundles(maja, "DARC", [(1, 100), (3, 30)])
+    scenarios.move_clock(1h)
+    returned = maja.post("/shipments/1/return", "")
+    expect returned.status() == 200 and returned.text_at("status") == "returned"
+    expect returned.text_at("returned_by.name") == "maja"
+      and returned.is_time_near("returned_by.at", 0s)
+    expect returned.json_at("by") == mailed.json_at("by")
+    expect before
+      == [ana.get("/bundles/1").body, ana.get("/bundles/3").body, ana.get("/balance").body]
+
+    // A second return mustn't take a bundle out of the shipment that has it now.
+    expect mail_bundles(maja, "DARC", [(3, 30)]).int_at("number") == 2
+    expect refusal(maja.post("/shipments/1/return", "")) == "409 already_returned"
+    expect ana.get("/bundles/3").int_at("shipment") == 2
+    expect ana.get("/shipments/1").body == returned.body
+  })
+}
+
+test "a returned bundle keeps its weights if it was closed, and otherwise gets the current ones" {
+  (mailing_grams, light) =
+    each((120, "closed 30 120"), (121, "open 30 120"), (5_000, "open 30 120"))
+  with_four_bundles((maja, ana) => {
+    expect mail_bundles(maja, "DARC", [(1, 100), (3, 30)]).status() == 201
+    club.set_german_weights(maja, mailing_grams, 4_000)
+    expect maja.post("/shipments/1/return", "").int_at("grams") == 390
+    expect bundle_at(ana, 1) == "closed 100 300" and bundle_at(ana, 3) == light
+    expect ana.get("/bundles/1").int_at("mailing_grams") == 300
+    expect ana.get("/bundles/3").int_at("mailing_grams") == mailing_grams
+  })
+}
