@@ -49,6 +49,18 @@ pub BundleIndexes is store.Indexes<BundleNumber, Bundle> {
   }
 }
 
+pub data ShipmentIndexes {
+  status: store.Index<Text>,
+  destination: store.Index<(Text, Text)>,  // with the status
+}
+
+pub ShipmentIndexes is store.Indexes<ShipmentNumber, Shipment> {
+  fn add_keys(edit self, _number: ShipmentNumber, shipment: Shipment) {
+    @status.add(shipment.status().name)
+    @destination.add((shipment.destination, shipment.status().name))
+  }
+}
+
 pub type State {
   pub destinations: store.Table<Text, Destination, store.InMemory, DestinationIndexes> =
     store.Table(),
@@ -57,7 +69,8 @@ pub type State {
   pub bundles: store.Table<BundleNumber, Bundle, store.InMemory, BundleIndexes> = store.Table(),
   pub reports: store.Table<BoxNumber, List<Move>> = store.Table(),  // of the sorted boxes
   pub differences: store.Table<Int, Difference> = store.Table(),    // in order, from 1
-  pub shipments: store.Table<ShipmentNumber, Shipment> = store.Table(),
+  pub shipments: store.Table<ShipmentNumber, Shipment, store.InMemory, ShipmentIndexes> =
+    store.Table(),
 }
 
 pub State is store.Tables

@@ -8,8 +8,10 @@ import ../shipment { Line, Shipment, ShipmentNumber, Status }
 import ../shipping { Parcel }
 import ../stamp { Stamp }
 import ../state { database }
+import ./paging { Page, Paging }
 
 pub fn add_routes(edit router: http.Router<Text>) {
+  router.read("GET /shipments", list)
   router.read("GET /shipments/:number", show)
   router.write("POST /shipments", mail)
   router.write("POST /shipments/:number/return", take_back)
@@ -31,6 +33,24 @@ fn ShipmentReply.of(number: ShipmentNumber, shipment: Shipment) -> ShipmentReply
   Shipment { destination, bundles, note, by, returned_by } = shipment
   (status, cards, grams) = (shipment.status(), shipment.cards(), shipment.grams())
   ShipmentReply { number, destination, status, bundles, cards, grams, note, by, returned_by }
+}
+
+data Filter is http.Query { status: Status = :mailed, destination: Code? }
+
+fn list(
+  _: SignedIn<Text>,
+  request: Request,
+  filter: Filter,
+  wanted: Paging,
+) -> Page<ShipmentReply> {
+  database.read(request, state => {
+    shipments = match filter.destination {
+      some(code) => state.shipments.all_with_key(it => it.destination, (code, filter.status.name))
+      none => state.shipments.all_with_key(it => it.status, filter.status.name)
+    }
+
+    paging.reply(shipments.reversed().page(wanted.from, wanted.limit, ShipmentReply.of))
+  })
 }
 
 fn show(_: SignedIn<Text>, number: ShipmentNumber) -> ShipmentReply {

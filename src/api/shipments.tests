@@ -1,4 +1,5 @@
 import server/scenarios { Reply, TestClient }
+import ../ledger { Balance }
 import ./club { mail_bundles, with_four_bundles }
 
 with scenarios
@@ -16,6 +17,13 @@ fn bundle_at(member: TestClient, number: Int) -> Text {
   reply = member.get("/bundles/{number}")
   "{reply.text_at("status")} {reply.int_at("cards")} {reply.int_at("grams")}"
 }
+
+// A shipment's number, cards and grams.
+fn figures(shipment: Reply) -> (Int, Int, Int) {
+  (shipment.int_at("number"), shipment.int_at("cards"), shipment.int_at("grams"))
+}
+
+fn balance(member: TestClient) -> Balance { json.decode<Balance>(member.get("/balance").body) }
 
 test "a shipment records its bundles, which are then mailed" {
   with_four_bundles((maja, ana) => {
@@ -121,5 +129,110 @@ test "a returned bundle keeps its weights if it was closed, and otherwise gets t
     expect bundle_at(ana, 1) == "closed 100 300" and bundle_at(ana, 3) == light
     expect ana.get("/bundles/1").int_at("mailing_grams") == 300
     expect ana.get("/bundles/3").int_at("mailing_grams") == mailing_grams
+  })
+}
+
+test "shipments are listed newest first, by status and destination" {
+  with_four_bundles((maja, ana) => {
+    for (destination, number, cards) in [
+      ("DARC", 1, 100),
+      ("ZRS", 4, 30),
+      ("DARC", 3, 30),
+      ("DARC", 2, 100),
+    ] {
+      expect mail_bundles(maja, destination, [(number, cards)]).status() == 201
+    }
+
+    expect maja.post("/shipments/3/return", "").status() == 200
+    expect listed(ana, "/shipments") == [4, 2, 1]
+      and listed(ana, "/shipments?status=returned") == [3]
+    expect listed(ana, "/shipments?destination=DARC") == [4, 1]
+    expect listed(ana, "/shipments?status=returned&destination=ZRS").is_empty()
+    expect ana.get("/shipments?status=open").status() == 400
+
+    first = ana.get("/shipments?limit=2")
+    expect first.json_at("items.0") == ana.get("/shipments/4").body
+    expect listed(ana, "/shipments?limit=2&from={first.text_at("next")}") == [1]
+  })
+}
+
+test "bundles are mailed, returned and mailed anew, and the record outlasts a restart" {
+  with_four_bundles((maja, ana) => {
+    wrong: List<((Int, Int), Text)> = [
+      ((4, 29), "409 wrong_destination"),
+      ((3, 29), "409 count_changed"),
+      ((9, 1), "404 not_found"),
+    ]
+    for (second, answer) in wrong {
+      refused = mail_bundles(maja, "DARC", [(1, 100), second])
+      expect refusal(refused) == answer and refused.text_at("field") == "bundles[1]"
+    }
+
+    expect mail_bundles(maja, "DARC", [(1, 100), (1, 100)]).status() == 400
+    expect mail_bundles(maja, "DARC", []).status() == 400
+    expect mail_bundles(ana, "DARC", [(1, 100)]).status() == 403
+    expect listed(ana, "/shipments").is_empty() and bundle_at(ana, 1) == "closed 100 300"
+
+    // The first mailing day.
+    started = ana.get("/bundles/4").text_at("started")
+    first = mail_bundles(maja, "DARC", [(3, 30), (1, 100)])
+    expect first.status() == 201
+      and first.text_at("by.name") == "maja"
+      and figures(first) == (1, 130, 390)
+    expect first.json_at("bundles")
+      == `[{"number":1,"cards":100,"grams":300},{"number":3,"cards":30,"grams":90}]`
+    expect figures(mail_bundles(maja, "ZRS", [(4, 30)])) == (2, 30, 90)
+    expect refusal(mail_bundles(maja, "DARC", [(1, 100)])) == "409 already_mailed"
+    expect refusal(maja.post("/bundles/3/recount", `{"cards":30}`)) == "409 already_mailed"
+    expect listed(ana, "/bundles?status=mailed") == [4, 3, 1]
+    expect ana.get("/due?days=0").json_at("items")
+      == `[{"destination":"DARC","bundles":[{"number":2,"cards":100}],"cards":100,"grams":300}]`
+    expect balance(ana) == Balance { received: 260, mailed: 160, in_closed_bundles: 100 }
+
+    // New piles and new weights pass the mailed bundles by.
+    _ = club.sort(ana, club.receive(maja, 15), [10, 5, 0])
+    expect listed(ana, "/bundles?destination=DARC") == [5]
+      and listed(ana, "/bundles?destination=ZRS") == [6]
+    club.set_german_weights(maja, 100, 4_000)
+    expect bundle_at(ana, 5) == "open 10 40" and bundle_at(ana, 3) == "mailed 30 90"
+    expect ana.get("/bundles/3").int_at("shipment") == 1
+
+    // The first parcel comes back.
+    returned = maja.post("/shipments/1/return", "")
+    expect returned.status() == 200 and returned.text_at("status") == "returned"
+    expect bundle_at(ana, 1) == "closed 100 300" and bundle_at(ana, 3) == "closed 30 120"
+    expect not ana.get("/bundles/1").body.contains("shipment")
+      and not ana.get("/bundles/3").body.contains("shipment")
+    expect refusal(maja.post("/shipments/1/return", "")) == "409 already_returned"
+    expect maja.post("/shipments/9/return", "").status() == 404
+    expect ana.get("/differences").int_at("items.size") == 0
+    expect balance(ana)
+      == Balance { received: 275, mailed: 30, in_closed_bundles: 230, in_open_bundles: 15 }
+
+    // One of its bundles is recounted, and mailed anew.
+    expect maja.post("/bundles/1/recount", `{"cards":98,"expected":100}`).status() == 200
+    expect bundle_at(ana, 1) == "closed 98 392"
+    expect figures(mail_bundles(maja, "DARC", [(1, 98)])) == (3, 98, 392)
+    expect figures(ana.get("/shipments/1")) == (1, 130, 390)
+    expect listed(ana, "/shipments") == [3, 2]
+      and listed(ana, "/shipments?status=returned&destination=DARC") == [1]
+
+    // An open bundle comes back, and is filled before the newer one.
+    expect maja.post("/shipments/2/return", "").status() == 200
+    expect bundle_at(ana, 4) == "open 30 90" and ana.get("/bundles/4").text_at("started") == started
+    _ = club.sort(ana, club.receive(maja, 7), [0, 7, 0])
+    expect bundle_at(ana, 4) == "open 37 111" and bundle_at(ana, 6) == "open 5 15"
+
+    scenarios.kill()
+    scenarios.start([])
+    expect balance(ana) == Balance {
+      received: 282,
+      missing: 2,
+      mailed: 98,
+      in_closed_bundles: 130,
+      in_open_bundles: 52,
+    }
+
+    expect listed(ana, "/shipments?status=returned") == [2, 1]
   })
 }
