@@ -34,4 +34,8 @@ pub fn Shipment.status(self) -> Status {
 
 pub fn Shipment.cards(self) -> Int { @bundles.sum(line => Int(line.cards)) }
 
+pub fn Shipment.cards_mailed(self) -> Int {
+  if @returned_by is none { @cards() } else { 0 }
+}
+
 pub fn Shipment.grams(self) -> Int { @bundles.sum(line => line.grams) }

@@ -9,7 +9,7 @@ import ./destination { Destination }
 import ./directory { Entry, Kind }
 import ./records { Difference, Move }
 import ./scheme { Scheme }
-import ./shipment { Shipment, ShipmentNumber }
+import ./shipment { Line, Shipment, ShipmentNumber }
 
 pub data DestinationIndexes { prefix: store.Index<Text>, exception: store.Index<Text> }
 
@@ -187,6 +187,24 @@ fn State.scheme_suits_box(self, number: BoxNumber) -> Bool {
   @schemes.has(number) == (@boxes.get(number)?.status == :claimed)
 }
 
+// If the bundle is mailed, its shipment is for its destination, is still out, and lists it as it
+// is.
+fn State.is_in_its_shipment(self, number: BundleNumber) -> Bool {
+  bundle = @bundles.get(number) else return true
+  shipment = @shipments.get(bundle.shipment else return true) else return false
+  shipment.status() is :mailed
+    and shipment.destination == bundle.destination
+    and shipment.bundles.has(Line.of(number, bundle))
+}
+
+// The bundles that a shipment lists are mailed in it, unless it's returned, and then none is.
+fn State.has_its_bundles(self, number: ShipmentNumber) -> Bool {
+  shipment = @shipments.get(number) else return true
+  shipment.bundles.all(
+    line => (@bundles.get(line.number)?.shipment == number) == (shipment.status() is :mailed)
+  )
+}
+
 // These five are proved of all the rows, in a new store and after every change.
 pub spec fn State.is_balanced(self) -> Bool {
   @boxes.sum(CardBox.cards_received) + @differences.sum(Difference.extra_cards)
@@ -238,7 +256,7 @@ pub State is saved_state.Stored {
   keeps_members = true
 
   fn rules(before: State, after: State, edit tx: Tx) {
-    State { destinations, boxes, schemes, bundles, reports, differences, .. } = after
+    State { destinations, boxes, schemes, bundles, reports, differences, shipments } = after
 
     received = boxes.total_change(before.boxes, CardBox.cards_received)
     recorded = differences.total_change(before.differences, Difference.extra_cards)
@@ -332,6 +350,37 @@ pub State is saved_state.Stored {
       weights_are_current,
     )
     proved require kept_weights
+
+    mailed_stay = bundles.all_old_rows(before.bundles, bundle => {
+      shipments.get(bundle.shipment else return true)?.status() == :returned
+    })
+
+    kept_mailed = tx.keeps_rule("a mailed bundle doesn't change until it's returned", mailed_stay)
+    proved require kept_mailed
+
+    shipments_stay = shipments.all_changes(before.shipments, (_, was, now) => {
+      shipment = now else return false
+      was is none or was == Shipment { ..shipment, returned_by: none }
+    })
+
+    kept_shipments =
+      tx.keeps_rule("a shipment is kept for good, and is returned only once", shipments_stay)
+    proved require kept_shipments
+
+    are_shipped = bundles.all_changes(
+      before.bundles,
+      (number, _, _) => after.is_in_its_shipment(number),
+    ) and shipments.all_changes(before.shipments, (number, _, _) => after.has_its_bundles(number))
+    tx.guard_rule(
+      "a bundle is mailed exactly while a shipment to its destination has it",
+      are_shipped,
+    )
+
+    tx.guard_rule(
+      "the mailed cards are those in shipments that haven't been returned",
+      bundles.total_change(before.bundles, Bundle.cards_mailed)
+        == shipments.total_change(before.shipments, Shipment.cards_mailed),
+    )
 
     // It can be broken from either table, so it looks at the changes to both.
     has_schemes = boxes.all_changes(before.boxes, (number, _, _) => after.scheme_suits_box(number))

@@ -28,12 +28,37 @@ fn State.put_bundle(edit self, number: BundleNumber, cards: CardCount) {
   })
 }
 
+fn State.mail(edit self, number: BundleNumber, in_shipment: ShipmentNumber) {
+  bundle = @bundles.get(number) else panic("it has to be put first")
+  @bundles.put(number, Bundle { ..bundle, shipment: in_shipment })
+  @shipments.put(in_shipment, Shipment {
+    destination: "D0",
+    bundles: [Line.of(number, bundle)],
+    note: "",
+    by: stamp("maja"),
+  })
+}
+
+fn State.edit_shipment(edit self, number: ShipmentNumber, make_edit: fn(edit Shipment)) {
+  _ = @shipments.update(number, make_edit)
+}
+
+fn State.edit_bundle(edit self, number: BundleNumber, make_edit: fn(edit Bundle)) {
+  _ = @bundles.update(number, make_edit)
+}
+
+fn State.return_first(edit self) {
+  @edit_bundle(9, bundle => { bundle.shipment = none })
+  @edit_shipment(1, shipment => { shipment.returned_by = stamp("maja") })
+}
+
 fn difference(of: Counted, expected: CardCount, counted: CardCount) -> Difference {
   Difference { of, expected, counted, note: "", by: stamp("ana") }
 }
 
 // Box 1 is sorted, Ana has claimed box 2, box 3 is waiting and box 4 is held. Bundle 1 is closed,
-// and bundle 2 is open, with room for 657 more cards. Maja is a manager.
+// and bundle 2 is open, with room for 657 more cards. Bundle 9 is mailed in shipment 1, and was
+// open. Maja is a manager.
 fn broken_rule(user_id: Str, make_edit: fn(edit State)) -> Text? {
   var before = State {}
   before.put_destination(0, 0)
@@ -44,6 +69,8 @@ fn broken_rule(user_id: Str, make_edit: fn(edit State)) -> Text? {
 
   before.put_bundle(1, 667)
   before.put_bundle(2, 10)
+  before.put_bundle(9, 20)
+  before.mail(9, in_shipment: 1)
   before.differences.put(1, difference(:box(1), 700, 677))
 
   role = if user_id == "maja" { manager_role } else { 0 }
@@ -223,6 +250,80 @@ test "no card leaves an open bundle for another" {
   expect breaks("only fills", "maja", state => {
     state.put_bundle(2, 9)
     state.put_bundle(3, 1)
+  })
+}
+
+test "a bundle, open or closed, may be mailed, and a shipment returned" {
+  expect is_allowed("maja", state => state.mail(each(1, 2), in_shipment: 2))
+  expect is_allowed("maja", state => state.return_first())
+}
+
+test "a mailed bundle isn't filled, recounted or reweighed" {
+  expect breaks("only fills", "maja", state => {
+    state.edit_bundle(9, bundle => { bundle.cards = 21 })
+    state.differences.put(2, difference(each(Counted.bundle(9), Counted.box(1)), 20, 21))
+  })
+
+  expect breaks("only fills", "maja", state => {
+    state.raise_mailing_weight()
+    state.edit_bundle(9, bundle => { bundle.weights = heavier })
+  })
+}
+
+test "a bundle doesn't leave a shipment that's still out" {
+  expect breaks("until it's returned", "maja", state => state.edit_bundle(9, bundle => {
+    bundle.shipment = none
+  }))
+
+  expect breaks("only fills", "maja", state => state.mail(9, in_shipment: 2))
+}
+
+test "a returned bundle keeps its count, and gets its destination's weights if it's open" {
+  expect breaks("only fills", "maja", state => {
+    state.return_first()
+    state.put_bundle(9, 21)
+    state.differences.put(2, difference(:bundle(9), 20, 21))
+  })
+
+  expect breaks("its destination's weights", "maja", state => {
+    state.raise_mailing_weight()
+    state.return_first()
+  })
+}
+
+test "a shipment is never removed, and its figures stay" {
+  expect breaks("kept for good", "maja", state => state.shipments.remove(1))
+  expect breaks("kept for good", "maja", state => {
+    if each(false, true) { state.return_first() }
+    state.edit_shipment(1, shipment => { shipment.bundles[0].grams += 1 })
+  })
+}
+
+test "a bundle is mailed exactly while a shipment to its destination has it, with its count" {
+  rule = "mailed exactly while"
+  expect breaks(rule, "maja", state => state.edit_bundle(2, bundle => {
+    bundle.shipment = each(1, 2)
+  }))
+
+  expect breaks(rule, "maja", state => state.edit_shipment(1, shipment => {
+    shipment.returned_by = stamp("maja")
+  }))
+
+  expect breaks(rule, "maja", state => {
+    state.mail(2, in_shipment: 2)
+    state.edit_shipment(2, shipment => match each(0..4) {
+      0 => shipment.destination = "ARI"
+      1 => shipment.bundles[0].cards = 9
+      2 => shipment.bundles.push(Line { number: 9, cards: 20, grams: 60 })
+      else => shipment.returned_by = stamp("maja")
+    })
+  })
+}
+
+test "a shipment doesn't count a bundle twice" {
+  expect breaks("the mailed cards", "maja", state => {
+    state.mail(2, in_shipment: 2)
+    state.edit_shipment(2, shipment => shipment.bundles.push(shipment.bundles[0]))
   })
 }
 
