@@ -1,3 +1,4 @@
+import tasks
 import server/scenarios { Reply, TestClient }
 import ../ledger { Balance }
 import ./club { mail_bundles, with_four_bundles }
@@ -234,5 +235,65 @@ test "bundles are mailed, returned and mailed anew, and the record outlasts a re
     }
 
     expect listed(ana, "/shipments?status=returned") == [2, 1]
+  })
+}
+
+test "a pile that joins while the manager packs is never mailed uncounted" {
+  with_four_bundles((maja, ana) => {
+    expect club.claim_box(ana, club.receive(maja, 10), piles: 3).status() == 201
+    (mailed, reported) = simulate(
+      only: [],
+      () => tasks.all(
+        () => mail_bundles(maja, "DARC", [(1, 100), (3, 30)]),
+        () => club.report(ana, 2, [10, 0, 0]),
+      ),
+    )
+
+    outcome =
+      (mailed.status(), reported.int_at("moves.0.number"), bundle_at(ana, 3), balance(ana).mailed)
+    expect outcome is (201, 5, "mailed 30 90", 130) | (409, 3, "open 40 120", 0)
+  })
+}
+
+test "of two shipments and a recount at once, only one gets a bundle that they share" {
+  with_four_bundles((maja, _) => {
+    replies = simulate(only: [], () => tasks.map_index(3, at => match at {
+      0 => mail_bundles(maja, "DARC", [(1, 100), (3, 30)])
+      1 => mail_bundles(maja, "DARC", [(2, 100), (3, 30)])
+      else => maja.post("/bundles/3/recount", `{"cards":29}`)
+    }))
+
+    outcome = (replies.map(reply => reply.status()), listed(maja, "/bundles?status=mailed"))
+    expect outcome is ([201, 409, 409], [3, 1]) | ([409, 201, 409], [3, 2]) | ([409, 409, 200], [])
+  })
+}
+
+fn with_key(manager: TestClient, key: Str) -> TestClient {
+  manager.with_header("idempotency-key", key)
+}
+
+test "whatever fails, a shipment is saved whole or not at all, and a retry doesn't repeat it" {
+  set_time_limit(120s)
+  with_four_bundles((maja, _) => {
+    first = simulate(() => mail_bundles(with_key(maja, "out"), "DARC", [(1, 100), (3, 30)]))
+    between = (listed(maja, "/shipments"), listed(maja, "/bundles?status=mailed"))
+    expect between is ([1], [3, 1]) or (between is ([], []) and first.end is not :status(201))
+
+    retried = mail_bundles(with_key(maja, "out"), "DARC", [(1, 100), (3, 30)])
+    expect retried.status() == 201 and figures(retried) == (1, 130, 390)
+    expect listed(maja, "/shipments") == [1] and balance(maja).mailed == 130
+  })
+}
+
+test "whatever fails, a return is saved whole or not at all, and can be retried" {
+  set_time_limit(120s)
+  with_four_bundles((maja, _) => {
+    expect mail_bundles(maja, "DARC", [(1, 100), (3, 30)]).status() == 201
+    first = simulate(() => with_key(maja, "back").post("/shipments/1/return", ""))
+    between = (listed(maja, "/shipments"), listed(maja, "/bundles?status=mailed"))
+    expect between is ([], []) or (between is ([1], [3, 1]) and first.end is not :status(200))
+
+    expect with_key(maja, "back").post("/shipments/1/return", "").text_at("status") == "returned"
+    expect listed(maja, "/shipments?status=returned") == [1] and balance(maja).mailed == 0
   })
 }
