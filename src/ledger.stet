@@ -3,6 +3,7 @@ import json { Json }
 import ./bundle { Bundle }
 import ./card_box { CardBox }
 import ./records { Difference }
+import ./shipment { Shipment }
 import ./state { State }
 
 // Records a count, unless it was as expected.
@@ -33,6 +34,7 @@ pub fn balance(state: State) -> Balance {
   claim result.in_boxes + result.written_off == state.boxes.sum(CardBox.cards_inside)
   claim result.in_open_bundles + result.in_closed_bundles + result.mailed
     == state.bundles.sum(Bundle.cards_inside)
+  claim if state.mailed_adds_up() { result.mailed == state.shipments.sum(Shipment.cards_mailed) }
   claim if state.is_balanced() {
     result.received + result.extra - result.missing
       == result.in_boxes
@@ -71,8 +73,11 @@ pub fn balance(state: State) -> Balance {
         + totals.mailed
         + total(bundles_left, Bundle.cards_inside)
       == state.bundles.sum(Bundle.cards_inside)
+    invariant totals.mailed + total(bundles_left, Bundle.cards_mailed)
+      == state.bundles.sum(Bundle.cards_mailed)
 
     proof take_row(bundles_left, row.key(), Bundle.cards_inside)
+    proof take_row(bundles_left, row.key(), Bundle.cards_mailed)
     spec bundles_left = bundles_left.without(row.key())
     bundle = row.value()
     match bundle.status() {

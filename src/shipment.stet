@@ -20,9 +20,11 @@ pub fn Line.of(number: BundleNumber, bundle: Bundle) -> Line {
   Line { number, cards: bundle.cards, grams: bundle.grams() }
 }
 
+pub type Lines = List<Line> where it.size <= max_bundles
+
 pub data Shipment {
   destination: Text,
-  bundles: List<Line>,  // lowest number first
+  bundles: Lines,  // lowest number first
   note: Note,
   by: Stamp,
   returned_by: Stamp? = none,

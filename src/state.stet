@@ -205,7 +205,7 @@ fn State.has_its_bundles(self, number: ShipmentNumber) -> Bool {
   )
 }
 
-// These five are proved of all the rows, in a new store and after every change.
+// These seven are proved of all the rows, in a new store and after every change.
 pub spec fn State.is_balanced(self) -> Bool {
   @boxes.sum(CardBox.cards_received) + @differences.sum(Difference.extra_cards)
     == @boxes.sum(CardBox.cards_inside) + @bundles.sum(Bundle.cards_inside)
@@ -224,6 +224,28 @@ spec fn State.has_current_weights(self) -> Bool {
       @destinations.row(bundle.destination)?.weights == bundle.weights
     }
   }
+}
+
+// Each mailed bundle is in the shipment that it names. That shipment hasn't been returned, and
+// no other that's still out lists the bundle.
+pub spec fn State.has_shipments_of_mailed(self) -> Bool {
+  (every number: BundleNumber {
+    if @bundles.row(number) is some(bundle) and bundle.shipment is some(named) {
+      @shipments.row(named) is some(shipment)
+        and shipment.returned_by is none
+        and shipment.destination == bundle.destination
+        and shipment.bundles.has(Line.of(number, bundle))
+    }
+  })
+    and every number: ShipmentNumber {
+      if @shipments.row(number) is some(shipment) and shipment.returned_by is none {
+        every line in shipment.bundles { @bundles.row(line.number)?.shipment == number }
+      }
+    }
+}
+
+pub spec fn State.mailed_adds_up(self) -> Bool {
+  @bundles.sum(Bundle.cards_mailed) == @shipments.sum(Shipment.cards_mailed)
 }
 
 // No prefix or exception has two destinations.
@@ -248,6 +270,8 @@ pub proof fn new_state_is_valid() {
   claim State {}.is_balanced()
   claim State {}.has_schemes_of_claimed()
   claim State {}.has_current_weights()
+  claim State {}.has_shipments_of_mailed()
+  claim State {}.mailed_adds_up()
   claim State {}.is_unambiguous()
   claim State {}.has_unambiguous_schemes()
 }
@@ -376,11 +400,13 @@ pub State is saved_state.Stored {
       are_shipped,
     )
 
-    tx.guard_rule(
+    sent = bundles.total_change(before.bundles, Bundle.cards_mailed)
+    shipped = shipments.total_change(before.shipments, Shipment.cards_mailed)
+    kept_sent = tx.keeps_rule(
       "the mailed cards are those in shipments that haven't been returned",
-      bundles.total_change(before.bundles, Bundle.cards_mailed)
-        == shipments.total_change(before.shipments, Shipment.cards_mailed),
+      sent == shipped,
     )
+    proved require kept_sent
 
     // It can be broken from either table, so it looks at the changes to both.
     has_schemes = boxes.all_changes(before.boxes, (number, _, _) => after.scheme_suits_box(number))
@@ -414,6 +440,9 @@ pub State is saved_state.Stored {
       proved require if before.has_schemes_of_claimed() { after.has_schemes_of_claimed() }
       proved require if before.has_schemes_of_claimed() { has_schemes }
       proved require if before.has_current_weights() { after.has_current_weights() }
+      proved require if before.has_shipments_of_mailed() { after.has_shipments_of_mailed() }
+      proved require if before.has_shipments_of_mailed() { are_shipped }
+      proved require if before.mailed_adds_up() { after.mailed_adds_up() }
       proved require if before.is_unambiguous() { after.is_unambiguous() }
       proved require if before.is_unambiguous() and before.has_unambiguous_schemes() {
         after.has_unambiguous_schemes()

@@ -60,6 +60,10 @@ fn show(_: SignedIn<Text>, number: ShipmentNumber) -> ShipmentReply {
 data NewShipment is Json { destination: Code, bundles: Parcel, note: Note = "" }
 
 fn mail(caller: Staff<Text>, request: Request, body: NewShipment) -> Response {
+  claim before shipping.mail(_, destination, parcel, _, _) {
+    destination == body.destination and parcel == body.bundles
+  }
+
   database.write(request, caller, (state, tx) => {
     number = shipping.mail(edit state, body.destination, body.bundles, body.note, Stamp.of(tx))
     http.json_of(201, ShipmentReply.of(number, shipping.find(state, number)))
