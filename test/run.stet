@@ -1,6 +1,6 @@
 // Runs the built server at its largest sizes, and checks that what it saved survives a kill.
 import exec
-import json
+import json { Json }
 import settings
 import tasks
 import web
@@ -92,6 +92,7 @@ fn sort_largest_sacks(api: web.Client) {
   save_destination(api, 0, entry_count)
   report(api, claim_sack(api, 2).0, [100_000, 0])
   empty_bundles(api)
+  if not read_all(api, "due").is_empty() { panic("empty bundles shouldn't be due") }
   keep_most_exceptions(api)
   report(api, claim_sack(api, 2).0, [100_000, 0])
 
@@ -112,6 +113,66 @@ fn sort_largest_sacks(api: web.Client) {
   report(api, number, List.filled(pile_count - 1, 200) + [0])
 }
 
+// Returns the items on all the pages of /due or of /shipments, which ignores `days`.
+fn read_all(api: web.Client, list: Str) -> List<Parcel> {
+  began = Clock.monotonic()
+  var items = List<Parcel>(), from = ""
+  loop {
+    page = api.get_json<Page>("/{list}?days=0&limit=200&from={from}")
+    items.extend(page.items)
+    from = page.next else break
+  }
+
+  Console.print("reading {items.size} items of /{list} took {Clock.monotonic() - began}")
+  items
+}
+
+data Packed is Json { number: Int, cards: Int }
+data Parcel is Json { destination: Text, bundles: List<Packed> }
+data Page is Json { items: List<Parcel>, next: Text? }
+
+// Sends a write twice under one key, and returns the reply that both have to get.
+fn post_twice(api: web.Client, path: Url, body: web.Body, key: Str) -> json.Tree {
+  request = web.Request { method: "POST", body, headers: [("idempotency-key", key)] }
+  began = Clock.monotonic()
+  first = api.request(path, request)
+  Console.print("a write to {Str(path)} took {Clock.monotonic() - began}")
+  if api.request(path, request).body != first.body { panic("a retry should get the first reply") }
+  json.decode<json.Tree>(first.body)
+}
+
+// Gives every destination as many due bundles as are listed, and mails 200 of those lists. The
+// first has the fullest bundles and the longest note, and is returned.
+fn mail_largest_shipments(api: web.Client) {
+  for _ in 0..9 {
+    (number, pile_count) = claim_sack(api, 1_000)
+    report(api, number, List.filled(pile_count - 1, 200) + [0])
+  }
+
+  for number in 1..=200 {
+    _ = api.post_json<json.Tree>("/bundles/{number}/recount", `{"cards":100000}`)
+  }
+
+  due = read_all(api, "due")
+  if due.count(parcel => parcel.bundles.size == 200) != destination_count {
+    panic("due bundles are left out")
+  }
+
+  fullest = json.object()
+    .put("destination", "D0")
+    .put("bundles", due[0].bundles)
+    .put("note", "\n".repeat(2_000))
+  mailed = post_twice(api, "/shipments", :json(fullest.finish()), "out")
+  if mailed.at("cards").int() != 20_000_000 { panic("the shipment should have every card") }
+  _ = post_twice(api, "/shipments/1/return", :empty, "back")
+
+  for parcel in due[1..201] {
+    _ = api.post_json<json.Tree>("/shipments", json.encode(parcel))
+  }
+
+  if read_all(api, "shipments").size != 200 { panic("shipments are left out") }
+}
+
 fn main() {
   url = settings.url("URL") else panic("URL isn't set")
   var api = web.Client { site: web.site(url) }, server = start()
@@ -126,5 +187,13 @@ fn main() {
   if balance.at("in_closed_bundles").int() != 200_000 { panic("bundles are lost") }
   if balance.at("extra").int() != 150_000 { panic("differences are lost") }
   if balance.at("missing").int() != 100_000 { panic("recounts are lost") }
+
+  mail_largest_shipments(api)
+  _ = exec.stop(server, :kill, 0s)
+  server = start()
+  if api.get_json<json.Tree>("/balance").at("mailed").int() != 400_000 {
+    panic("shipments are lost")
+  }
+
   if exec.stop(server, :term, 10s) is not :exited(0) { panic("the server didn't stop cleanly") }
 }
