@@ -43,25 +43,28 @@ None.
   A mistyped pile is put right when its box is sorted or its bundle recounted, unless it was typed
   as 0. Those cards can only come back as a new sack, and are then received twice.
 - A sack can't be withdrawn. One that's entered twice can only be reported as missing.
-- A report's or a recount's note is kept only with a difference. An empty pile makes no box or bundle.
+- A report's or a recount's note is kept only with a difference. An empty pile makes no box or
+  bundle.
 - A pile joins its destination's oldest open bundle, and what doesn't fit goes on to the next.
 - Piles are counted, not weighed. A bundle's weight is its count times the weight of a card.
 - Mailing weight is a target, not a limit. With the usual weights a bundle closes at 2,001 g. A lower
   weight or a recount can leave one far heavier, and it isn't split.
-- A bundle's `started` is the time of the report that made it, and never changes, even if it's emptied
-  and filled again. One from before that was kept has none, and counts as old enough to be due.
+- A bundle's `started` is the time of the report that made it, and never changes, even if it's
+  emptied and filled again. One from before that was kept has none, and counts as old enough to be
+  due.
 - A bundle is due if it's closed, or if it's open, has cards, and was started at least `days` times
   24 hours ago by the server's clock.
 - Any bundle with cards can be mailed: open or closed, due or not, and of a retired destination too.
   A shipment has no limit on its weight.
-- A bundle's grams are rounded down, and those of a shipment or of what's due add up the rounded ones.
-- The first bundle at fault, in the order given, refuses a shipment. A destination that doesn't exist
-  has no refusal of its own, since no bundle is that destination's.
-- A return is of a whole shipment, is final, and records no difference. A bundle that was closed when
-  it was mailed is closed, with its own weights. One that was open gets its destination's current
-  weights, and is open unless it reaches those.
-- New weights apply to a destination's open bundles, and may close them. A closed or mailed one keeps
-  its own, so correcting a weight reopens no bundle.
+- A bundle's grams are rounded down, and those of a shipment or of what's due add up the rounded
+  ones.
+- The first bundle at fault, in the order given, refuses a shipment. A destination that doesn't
+  exist has no refusal of its own, since no bundle is that destination's.
+- A return is of a whole shipment, is final, and records no difference. A bundle that was closed
+  when it was mailed is closed, with its own weights. One that was open gets its destination's
+  current weights, and is open unless it reaches those.
+- New weights apply to a destination's open bundles, and may close them. A closed or mailed one
+  keeps its own, so correcting a weight reopens no bundle.
 - A recount without `expected` replaces whatever count the bundle has, so a pile that joined during
   it is recorded as missing. A null `expected` is refused.
 - If a recount finds a closed bundle under its own weight, it gets its destination's current

@@ -5,7 +5,8 @@ An HTTP service that plans how a radio club's volunteers sort sacks of contact c
 A manager enters the destinations and the sacks. A volunteer claims a box, says how many piles their
 table holds, and gets the scheme that needs the least handling: busy destinations get piles of their
 own, and quiet ones share. The volunteer then reports each pile's count. Shared piles become new
-boxes in the queue, and the others join bundles, which close at mailing weight.
+boxes in the queue, and the others join bundles, which close at mailing weight. The manager mails
+the bundles that are due in shipments, which stay on record.
 
 ## Running it
 
@@ -27,6 +28,44 @@ keeps its data in the folder `DATA` (data). With curl and Python, in another she
     api GET '/boxes/1/lookup?call=DL0FR'                # pile 3
     api POST /boxes/1/report '{"counts":[700,240,58]}'  # bundle 1 closes, and pile 3 becomes box 2
     api GET /balance                                    # 2 cards are recorded as missing
+
+## A mailing day
+
+Going on from there, DARC has bundle 1 closed with 667 cards and bundle 2 open with 33, and ARI has
+bundle 3 open with 240.
+
+1. See what's due: closed bundles, and open ones that have cards and were started 90 days ago or
+   more. Give `days` for another wait.
+
+       api GET /due            # DARC, with bundle 1
+       api GET '/due?days=0'   # also its bundle 2, and ARI's bundle 3
+
+2. Pack one destination's bundles, due or not. If a count is off, recount before you mail.
+
+       api POST /bundles/2/recount '{"cards":32,"expected":33}'
+
+3. Enter the shipment, with the counts that you packed, before you seal it. If a pile has joined a
+   bundle meanwhile, nothing is saved, and the answer is 409 `count_changed` with a field such as
+   `bundles[1]`. Add those cards, or leave that bundle out, and try again. A shipment has no limit
+   on weight, so check its `grams` against the post's.
+
+       api POST /shipments '{"destination":"DARC","note":"RR123456785SI",
+         "bundles":[{"number":1,"cards":667},{"number":2,"cards":32}]}'  # shipment 1, of 2,097 g
+
+4. Check the record. DARC's next pile will start a new bundle.
+
+       api GET /shipments
+       api GET /balance        # 699 cards are mailed
+
+5. If the parcel comes back, or was entered by mistake, return it. Its bundles can then be recounted
+   or mailed anew, and the shipment keeps its figures.
+
+       api POST /shipments/1/return   # bundle 1 is closed again, and bundle 2 is open
+
+Bundles from before there were shipments have no `started`, and count as old enough. Any that you
+had already mailed then are still closed, and are due until you enter a shipment for them. Back up
+the data folder before you upgrade, since the older build refuses it once it has a new bundle or a
+shipment.
 
 ## Call signs and weights
 
@@ -75,10 +114,14 @@ remove each other, and any later one can remove them.
 | `POST /boxes/:number/report` | holder | `{counts}`, one for each pile, and optionally a `note` on a difference. The reply says which box or bundle the cards go in |
 | `GET /boxes/:number/report` | member | That reply again |
 | `POST /boxes/:number/requeue`, `…/write-off` | manager | Has a held box of unexpected cards sorted again, or gives up on it |
-| `GET /bundles?status=&destination=`, `GET /bundles/:number` | member | Newest first: `open` (the default) or `closed` |
-| `POST /bundles/:number/recount` | manager | `{cards}`, and optionally a `note`, corrects the count. Also give `expected`, the count that you're correcting (0 to 100,000), in case a pile joins meanwhile: if the bundle has any other, nothing is saved, and the answer is 409 `count_changed` |
+| `GET /bundles?status=&destination=`, `GET /bundles/:number` | member | Newest first: `open` (the default), `closed` or `mailed`. Each shows when it was `started`, and a mailed one its `shipment` |
+| `POST /bundles/:number/recount` | manager | `{cards}`, and optionally a `note`, corrects the count. Also give `expected`, the count that you're correcting (0 to 100,000), in case a pile joins meanwhile: if the bundle has any other, nothing is saved, and the answer is 409 `count_changed`. A mailed bundle gets 409 `already_mailed` |
+| `GET /due?days=` | member | By code, each destination that has due bundles: `{destination, bundles, cards, grams}`, for the 200 with the lowest numbers. `days` is 0 to 3,650, or by default 90 |
+| `POST /shipments` | manager | `{destination, bundles}`, and optionally a `note`, mails 1 to 200 different bundles, each given as `{number, cards}`. The first at fault refuses them all, with 404, or 409 `already_mailed`, `wrong_destination` or `count_changed` |
+| `POST /shipments/:number/return` | manager | Makes its bundles the club's again. A second return gets 409 `already_returned` |
+| `GET /shipments?status=&destination=`, `GET /shipments/:number` | member | Newest first: `mailed` (the default) or `returned` |
 | `GET /differences` | member | Each count that didn't match, newest first |
-| `GET /balance` | member | `received + extra - missing`, and where those cards are |
+| `GET /balance` | member | `received + extra - missing`, and where those cards are, including `mailed` |
 
 A list is `{items, next}`. Pass `next` as `?from=` for the next page, and `?limit=` for up to 200
 items. A failure is `{error, message}`, with the `field` if one is at fault. To retry a write safely,
@@ -116,27 +159,47 @@ Proved of saving a destination:
 - (8) If it exists, each field that's left out keeps its value. Each one that's given is saved.
 
 Proved of a recount:
-- (9) It's accepted just if the bundle exists and, if `expected` is given, has that count. The bundle
-  then has the new count. One that's refused changes nothing.
+- (9) It's accepted just if the bundle exists, isn't mailed and, if `expected` is given, has that
+  count. The bundle then has the new count. One that's refused changes nothing.
+
+Proved of the bundles that are listed as due for a destination:
+- There are at most 200. Each is that destination's, and is closed, or else is open, has cards and
+  is old enough. If there are fewer than 200, no such bundle is left out.
+
+Proved of a shipment of 1 to 200 different bundles, and of a return:
+- (12) A shipment is accepted just if each bundle exists, isn't mailed, is that destination's and
+  has the count that was given. It's saved under an unused number with just those bundles and
+  counts. They are then mailed in it, and no other bundle changes. One that's refused changes
+  nothing.
+- A return is accepted just if the shipment exists and hasn't been returned. Its bundles leave it
+  with their counts. A closed one keeps its weights, and an open one gets its destination's. No
+  other bundle changes, and no difference is recorded. One that's refused changes nothing.
 
 Proved of every change that any route saves:
 - (1) No prefix or exception has two destinations, and no destination is removed.
 - (5) The cards received, with the recorded differences, equal those in boxes (written off or not)
-  and bundles, so the sums in `/balance` add up. No report or difference is changed or removed.
+  and bundles (mailed or not), so the sums in `/balance` add up. No report or difference is changed
+  or removed.
 - (5) A box keeps its count and its destinations, though a held one may be opened up to all.
 - (6) Nobody claims a box in another's name. Only its holder changes a claimed box, though a manager
   may put it back. A box has a scheme exactly while it's claimed, and that scheme is never replaced.
 - (6) Only a claimed box becomes sorted, and then it has a report. A box that's sorted or written
   off never changes again.
-- (2, 7) A bundle keeps its destination, and is closed exactly when it has reached its mailing
-  weight. But for a recount, it loses no card, takes none after the one that closes it, and doesn't
-  change once it's closed. A recount records the old count and the new.
+- (2, 7) A bundle keeps its destination and the time that it was started, which is that of the
+  change that made it. Unless it's mailed, it's closed exactly when it has reached its mailing
+  weight. But for a recount, it loses no card, takes none after the one that closes it, and once
+  it's closed is only mailed or returned. A recount records the old count and the new.
 - (7) An open bundle has its destination's current weights. A closed one keeps those that it closed
   with, unless a recount finds it short of them.
+- (11) A mailed bundle is in exactly one shipment that hasn't been returned, which is for its
+  destination and has its count. It doesn't change until that shipment is returned.
+- (12) A shipment is never removed, and changes only once, by being returned.
+- (13) The balance's `mailed` equals the cards in shipments that haven't been returned.
 
 What's proved of all the rows together (the balance, which boxes have schemes, open bundles'
-weights, and that no prefix has two destinations) is proved from an empty store onward. A data
-folder that was edited by other means, or written before a rule was added, isn't covered.
+weights, which shipment has a mailed bundle, and that no prefix has two destinations) is proved from
+an empty store onward. A data folder that was edited by other means, or written before a rule was
+added, isn't covered.
 
 Checked on every change, and not proved: the limits on destinations, prefixes and exceptions.
 
@@ -152,12 +215,19 @@ Only tested:
   compared with a second method, which also takes it that a busier destination never has to finish
   later. That sorting comes to an end is also only tested.
 - That a pile joins the oldest open bundle, and that the report says which bundles it closed.
+- Which refusal a shipment, a return or a mailed bundle's recount gets, and which bundle it names.
+- That due bundles and a shipment's come lowest number first, and that a full due list has the
+  lowest. Also their grams, their totals, which destinations `/due` shows, and the lists of
+  shipments. Bundles, shipments and what's due are compared with a plain model, over drawn sequences
+  of requests.
+- That a data folder from before there were shipments opens as it was.
 - That only a held box is written off or requeued.
 - That a new destination gets the defaults, and that null is refused.
 - That the routes pass on what the manager sent, including a recount's two numbers, look up the call
-  sign that was asked for, and send the destination, scheme or report that was saved, as JSON.
-- That a route adds no refusal of its own. Which claims, reports and recounts are accepted is proved
-  of the code that the routes call.
+  sign that was asked for, and send the destination, scheme, report or shipment that was saved, as
+  JSON.
+- That a route adds no refusal of its own. Which claims, reports, recounts, shipments and returns
+  are accepted is proved of the code that the routes call.
 - How `/balance` divides its totals: extra or missing, open or closed, and written off or not.
 - Who may remove whom, what a removal ends, and that a removed manager doesn't come back.
-- Who may call each route, races, crashes and the largest sizes.
+- Who may call each route, races, crashes, retries and the largest sizes.
