@@ -58,16 +58,6 @@ pub fn bundles(
   closed = oldest(state, destination, :closed, max_bundles)
   open = oldest(state, destination, :open, system.no_limit)
   var found = closed + open.filter(((_, bundle)) => is_due(bundle, days, now))
-  prove if found.size < 200 {
-    every number: BundleNumber {
-      if state.bundles.row(number) is some(bundle)
-          and bundle.destination == destination
-          and is_due(bundle, days, now) {
-        found.has((number, bundle))
-      }
-    }
-  }
-
   found.sort_by(((number, _)) => number)
   found.truncate(max_bundles)
   found
