@@ -1,7 +1,11 @@
 # Notes
 
 ## Open questions
-None.
+- Which boxes can be withdrawn? The ticket doesn't say, so it's only a sack that's waiting. A claimed
+  one has to be released first (rule 6). A sorted one has a report, and a box made from a pile has
+  cards that were really counted (rule 5). So a sack that was already reported as all 0, like the
+  3,000 in the ticket, stays in the balance as received and missing. Should that be undone too? It
+  would take a way to cancel a recorded difference.
 
 ## Rules that must always hold
 1. Every call sign belongs to exactly one pile of my scheme. An exception beats any prefix, and a
@@ -22,6 +26,8 @@ None.
     for good, whatever later happens to its bundles.
 13. The balance's `mailed` equals the cards in shipments that haven't been returned, and the balance
     still adds up.
+14. A withdrawn sack stays on record for good, with who withdrew it and when, and never changes
+    again.
 
 ## Other rules
 - An exception is one whole call sign. Call signs and prefixes are 1 to 32 letters, digits and
@@ -42,7 +48,10 @@ None.
 - A report is final. If its total isn't the box's count, it's accepted and the difference is recorded.
   A mistyped pile is put right when its box is sorted or its bundle recounted, unless it was typed
   as 0. Those cards can only come back as a new sack, and are then received twice.
-- A sack can't be withdrawn. One that's entered twice can only be reported as missing.
+- A manager can withdraw a sack while it's waiting, even if it was claimed and released before. It
+  keeps its number, label and count, but its cards count as never received, and no difference is
+  recorded.
+- A box made from a pile is refused a withdrawal as `not_a_sack`, whatever its status.
 - A report's or a recount's note is kept only with a difference. An empty pile makes no box or
   bundle.
 - A pile joins its destination's oldest open bundle, and what doesn't fit goes on to the next.
