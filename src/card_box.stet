@@ -7,8 +7,9 @@ pub type BoxNumber = Int
 // 100,000 cards weigh about 300 kg.
 pub type CardCount = Int where 0 <= it <= 100_000
 
-// A held box has cards that no pile was meant for, and waits for a manager.
-pub type Status = waiting | claimed | sorted | held | written_off
+// A held box has cards that no pile was meant for, and waits for a manager. A withdrawn one is a
+// sack that was entered by mistake, so its cards were never there.
+pub type Status = waiting | claimed | sorted | held | written_off | withdrawn
 
 pub data CardBox {
   label: Text,
@@ -30,9 +31,9 @@ pub fn CardBox.may_have(self, destination: Text) -> Bool {
 }
 
 pub fn CardBox.cards_received(self) -> Int {
-  if @from_box is none { @cards } else { 0 }
+  if @from_box is none and @status is not :withdrawn { @cards } else { 0 }
 }
 
 pub fn CardBox.cards_inside(self) -> Int {
-  if @status is :sorted { 0 } else { @cards }
+  if @status is :sorted | :withdrawn { 0 } else { @cards }
 }

@@ -61,7 +61,7 @@ pub fn balance(state: State) -> Balance {
     match box.status {
       :waiting | :claimed | :held => totals.in_boxes += box.cards
       :written_off => totals.written_off += box.cards
-      :sorted => {}
+      :sorted | :withdrawn => {}
     }
   }
 

@@ -111,6 +111,7 @@ fn set_up(name: Str) -> Customer {
   )
   expect maja.post("/boxes/{held[0]}/requeue", "").status() == 200
   expect maja.post("/boxes/{held[1]}/write-off", "").status() == 200
+  expect maja.post("/boxes/{club.receive(maja, 5)}/withdraw", "").status() == 200
 
   bundle = club.sort(volunteer, club.receive(maja, 2), [2, 0]).int_at("moves.0.number")
   expect maja.post("/bundles/{bundle}/recount", `{"cards":2}`).status() == 200
@@ -135,6 +136,7 @@ fn set_up(name: Str) -> Customer {
       "POST /boxes",
       "POST /boxes/:number/requeue",
       "POST /boxes/:number/write-off",
+      "POST /boxes/:number/withdraw",
       "POST /bundles/:number/recount",
       "POST /shipments",
       "POST /shipments/:number/return",

@@ -149,3 +149,19 @@ pub fn write_off(edit state: State, number: BoxNumber, by: Stamp) {
   _ = find_with_status(state, number, :held)
   set_status(edit state, number, :written_off, by)
 }
+
+// Strikes out a sack that was entered by mistake. A box made from a pile was never entered, and a
+// sack that isn't waiting is being sorted, or has been.
+pub fn withdraw(edit state: State, number: BoxNumber, by: Stamp) {
+  box = find(state, number)
+  if box.status is :withdrawn {
+    fail error.conflict("The sack is already withdrawn.", code: "already_withdrawn")
+  }
+
+  if box.from_box is not none {
+    fail error.conflict("The box is a pile from another box.", code: "not_a_sack")
+  }
+
+  _ = find_with_status(state, number, :waiting)
+  set_status(edit state, number, :withdrawn, by)
+}

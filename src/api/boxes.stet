@@ -15,6 +15,7 @@ pub fn add_routes(edit router: http.Router<Text>) {
   router.write("POST /boxes", receive)
   router.write("POST /boxes/:number/requeue", requeue)
   router.write("POST /boxes/:number/write-off", write_off)
+  router.write("POST /boxes/:number/withdraw", withdraw)
 }
 
 data BoxReply is Json {
@@ -67,6 +68,13 @@ fn requeue(caller: Staff<Text>, request: Request, number: BoxNumber) -> Response
 fn write_off(caller: Staff<Text>, request: Request, number: BoxNumber) -> Response {
   database.write(request, caller, (state, tx) => {
     queue.write_off(edit state, number, Stamp.of(tx))
+    http.json_of(200, BoxReply.of(number, queue.find(state, number)))
+  })
+}
+
+fn withdraw(caller: Staff<Text>, request: Request, number: BoxNumber) -> Response {
+  database.write(request, caller, (state, tx) => {
+    queue.withdraw(edit state, number, Stamp.of(tx))
     http.json_of(200, BoxReply.of(number, queue.find(state, number)))
   })
 }

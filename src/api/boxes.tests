@@ -1,4 +1,6 @@
-import server/scenarios
+import json
+import server/scenarios { Reply, TestClient }
+import ../ledger { Balance }
 import ./club { People, with_club, with_server }
 
 with scenarios
@@ -45,5 +47,126 @@ test "only held cards are written off, and that's final" {
     _ = club.sort(ana, 1, [997, 0, 0, 0, 3])
     expect maja.post("/boxes/2/write-off", "").text_at("status") == "written_off"
     expect maja.post("/boxes/2/requeue", "").text_at("error") == "not_held"
+  })
+}
+
+fn withdraw_box(member: TestClient, number: Int) -> Reply {
+  member.post("/boxes/{number}/withdraw", "")
+}
+
+fn refusal(reply: Reply) -> Text { "{reply.status()} {reply.text_at("error")}" }
+
+fn listed(member: TestClient, path: Str) -> List<Int> {
+  json.decode<Page<BoxReply>>(member.get(path).body).items.map(box => box.number)
+}
+
+fn balance(member: TestClient) -> Balance { json.decode<Balance>(member.get("/balance").body) }
+
+test "mistaken sacks are withdrawn for good, and leave the queue and the balance" {
+  with_server(() => {
+    maja = club.log_in("maja")
+    ana = club.add_volunteer(maja, "ana")
+    club.save_destination(maja, "DARC", ["DL"], 900)
+    for number in [1, 2] {
+      expect maja.post("/boxes", `{"label":"April sack","cards":300}`).int_at("number") == number
+    }
+
+    // A sack was entered twice.
+    second = withdraw_box(maja, 2)
+    expect second.status() == 200 and second.text_at("status") == "withdrawn"
+    expect second.text_at("label") == "April sack" and second.int_at("cards") == 300
+    expect second.text_at("changed.name") == "maja"
+    expect ana.get("/boxes/2").body == second.body
+    expect listed(ana, "/boxes") == [1] and listed(ana, "/boxes?status=withdrawn") == [2]
+    expect balance(ana) == Balance { received: 300, in_boxes: 300 }
+    expect ana.get("/differences").int_at("items.size") == 0
+
+    // Refusals change nothing.
+    expect withdraw_box(ana, 1).status() == 403 and withdraw_box(maja, 9).status() == 404
+    expect refusal(withdraw_box(maja, 2)) == "409 already_withdrawn"
+    expect refusal(club.claim_box(ana, 2, piles: 2)) == "409 not_waiting"
+    expect refusal(maja.post("/boxes/2/requeue", "")) == "409 not_held"
+    expect refusal(maja.post("/boxes/2/write-off", "")) == "409 not_held"
+    expect ana.get("/boxes/2").body == second.body
+    expect balance(ana) == Balance { received: 300, in_boxes: 300 }
+
+    // A count was mistyped.
+    expect maja.post("/boxes", `{"label":"May sack","cards":5000}`).int_at("number") == 3
+    expect balance(ana).received == 5_300
+    third = withdraw_box(maja, 3)
+    expect maja.post("/boxes", `{"label":"May sack","cards":500}`).int_at("number") == 4
+    expect listed(ana, "/boxes") == [1, 4] and listed(ana, "/boxes?status=withdrawn") == [2, 3]
+    expect ana.get("/boxes/3").int_at("cards") == 5_000
+    expect balance(ana) == Balance { received: 800, in_boxes: 800 }
+
+    // Sorting goes on, and the server restarts.
+    _ = club.sort(ana, 1, [298, 0])
+    scenarios.kill()
+    scenarios.start([])
+    expect ana.get("/boxes?status=withdrawn").json_at("items") == "[{second.body},{third.body}]"
+    expect balance(ana)
+      == Balance { received: 800, missing: 2, in_boxes: 500, in_open_bundles: 298 }
+    differences = ana.get("/differences")
+    expect differences.int_at("items.size") == 1 and differences.int_at("items.0.of.box") == 1
+    expect differences.int_at("items.0.expected") == 300
+      and differences.int_at("items.0.counted") == 298
+
+    // A withdrawal is sent twice.
+    with_key = maja.with_header("idempotency-key", "once")
+    (first, again) = (withdraw_box(with_key, 4), withdraw_box(with_key, 4))
+    expect first.status() == 200 and again.status() == 200 and again.body == first.body
+    expect listed(ana, "/boxes").is_empty() and listed(ana, "/boxes?status=withdrawn") == [2, 3, 4]
+    expect balance(ana) == Balance { received: 300, missing: 2, in_open_bundles: 298 }
+  })
+}
+
+test "a claimed sack is withdrawn only once it's released" {
+  with_club((People { maja, ana, .. }) => {
+    scheme = club.claim_box(ana, 1, piles: 2)
+    expect refusal(withdraw_box(maja, 1)) == "409 not_waiting"
+    expect ana.get("/boxes/1/scheme").body == scheme.body
+
+    expect maja.delete("/boxes/1/claim").status() == 204
+    expect withdraw_box(maja, 1).status() == 200
+    expect refusal(club.report(ana, 1, [700, 300])) == "409 not_claimed"
+    expect refusal(maja.delete("/boxes/1/claim")) == "409 not_claimed"
+    expect balance(ana) == Balance {}
+  })
+}
+
+test "a sorted sack isn't withdrawn, even if it was reported as empty" {
+  with_club((People { maja, ana, .. }) => {
+    _ = club.sort(ana, 1, [each(0, 1_000), 0])
+    before = (ana.get("/boxes/1").body, balance(ana))
+    expect refusal(withdraw_box(maja, 1)) == "409 not_waiting"
+    expect (ana.get("/boxes/1").body, balance(ana)) == before
+  })
+}
+
+test "a box made from a pile isn't withdrawn, even if it's requeued for all destinations" {
+  with_club((People { maja, ana, .. }) => {
+    _ = club.sort(ana, 1, [700, 300])
+    expect refusal(withdraw_box(maja, 2)) == "409 not_a_sack"
+    _ = club.sort(ana, 2, [297, 0, 0, 3])
+    expect refusal(withdraw_box(maja, 3)) == "409 not_a_sack"
+    expect maja.post("/boxes/3/requeue", "").status() == 200
+    expect refusal(withdraw_box(maja, 3)) == "409 not_a_sack"
+    expect listed(ana, "/boxes") == [3] and balance(ana).in_boxes == 3
+  })
+}
+
+test "withdrawn sacks are listed oldest first, each with the time of its withdrawal" {
+  with_club((People { maja, ana, .. }) => {
+    expect club.receive(maja, 20) == 2 and club.receive(maja, 30) == 3
+    for number in [3, 1, 2] {
+      scenarios.wait(1h)
+      began = Clock.now()
+      withdrawn = json.decode<BoxReply>(withdraw_box(maja, number).body)
+      expect began.ms() <= withdrawn.changed.at.ms() <= Clock.now().ms()  // as exact as JSON is
+    }
+
+    page = "/boxes?status=withdrawn&limit=2"
+    expect listed(ana, page) == [1, 2]
+    expect listed(ana, "{page}&from={ana.get(page).text_at("next")}") == [3]
   })
 }
