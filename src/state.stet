@@ -137,6 +137,12 @@ fn has_same_cards(was: CardBox?, now: CardBox?) -> Bool {
     and (later.destinations == earlier.destinations or is_requeued)
 }
 
+// Whether a box was a waiting sack, and only its status and its stamp have changed.
+fn was_waiting_sack(was: CardBox?, now: CardBox) -> Bool {
+  sack = was else return false
+  sack.from_box is none and sack == CardBox { ..now, status: :waiting, changed: sack.changed }
+}
+
 // Whether a bundle was new or open, lost no card, and took none after it reached mailing weight.
 pub fn is_filling(was: Bundle?, now: Bundle?) -> Bool {
   Bundle { weights, cards, .. } = now else return false
@@ -299,7 +305,8 @@ pub State is saved_state.Stored {
 
     only_unfinished =
       boxes.all_old_rows(before.boxes, box => box.status is :waiting | :claimed | :held)
-    kept_finished = tx.keeps_rule("a box that's sorted or written off stays so", only_unfinished)
+    kept_finished =
+      tx.keeps_rule("a box that's sorted, written off or withdrawn stays so", only_unfinished)
     proved require kept_finished
 
     only_holder = boxes.all_changes(before.boxes, (_, was, now) => {
@@ -323,6 +330,20 @@ pub State is saved_state.Stored {
     contents_stay = boxes.all_changes(before.boxes, (_, was, now) => has_same_cards(was, now))
     kept_contents = tx.keeps_rule("a box keeps its count and its destinations", contents_stay)
     proved require kept_contents
+
+    only_waiting_sacks = boxes.all_changes(before.boxes, (_, was, now) => {
+      box = now else return true
+      box.status is not :withdrawn
+        or (was_waiting_sack(was, box)
+          and box.changed.member_id == tx.user_id
+          and box.changed.at == tx.now)
+    })
+
+    kept_withdrawals = tx.keeps_rule(
+      "only a waiting sack is withdrawn, as it is, with who did it and when",
+      only_waiting_sacks,
+    )
+    proved require kept_withdrawals
 
     only_by_report = boxes.all_changes(before.boxes, (number, was, now) => {
       now?.status != :sorted or (was?.status == :claimed and reports.has(number))

@@ -19,6 +19,18 @@ fn State.put_box(edit self, number: BoxNumber, status: Status, by: Str) {
   if status is :sorted { @reports.put(number, []) }
 }
 
+fn State.edit_box(edit self, number: BoxNumber, make_edit: fn(edit CardBox)) {
+  _ = @boxes.update(number, make_edit)
+}
+
+fn State.withdraw(edit self, number: BoxNumber, by: Str) {
+  @edit_box(number, box => {
+    box = CardBox { ..box, status: :withdrawn, changed: stamp(by) }
+  })
+
+  @schemes.remove(number)
+}
+
 fn State.put_bundle(edit self, number: BundleNumber, cards: CardCount) {
   @bundles.put(number, Bundle {
     destination: "D0",
@@ -56,9 +68,9 @@ fn difference(of: Counted, expected: CardCount, counted: CardCount) -> Differenc
   Difference { of, expected, counted, note: "", by: stamp("ana") }
 }
 
-// Box 1 is sorted, Ana has claimed box 2, box 3 is waiting and box 4 is held. Bundle 1 is closed,
-// and bundle 2 is open, with room for 657 more cards. Bundle 9 is mailed in shipment 1, and was
-// open. Maja is a manager.
+// Box 1 is sorted, Ana has claimed box 2, box 3 is waiting and box 4 is held. Box 8 is a waiting
+// pile of box 1, and box 9 is withdrawn. Bundle 1 is closed, and bundle 2 is open, with room for
+// 657 more cards. Bundle 9 is mailed in shipment 1, and was open. Maja is a manager.
 fn broken_rule(user_id: Str, make_edit: fn(edit State)) -> Text? {
   var before = State {}
   before.put_destination(0, 0)
@@ -67,6 +79,9 @@ fn broken_rule(user_id: Str, make_edit: fn(edit State)) -> Text? {
     _ = before.boxes.update(at + 1, box => if at >= 2 { box.destinations = ["DARC"] })
   }
 
+  before.put_box(8, :waiting, "ana")
+  before.edit_box(8, box => { box.from_box = 1 })
+  before.put_box(9, :withdrawn, "maja")
   before.put_bundle(1, 667)
   before.put_bundle(2, 10)
   before.put_bundle(9, 20)
@@ -144,6 +159,38 @@ test "a box keeps its count and its destinations, unless it's held and is opened
   })
 
   expect breaks("keeps its count", "maja", state => state.boxes.remove(number))
+}
+
+test "a withdrawn sack is never changed or removed, and its number isn't used again" {
+  expect breaks("stays so", "maja", state => match each(0..4) {
+    0 => state.boxes.remove(9)
+    1 => state.put_box(9, :waiting, "maja")
+    2 => state.edit_box(9, box => { box.label = "April" })
+    else => state.edit_box(9, box => { box.changed.at += 1s })
+  })
+}
+
+test "only a waiting sack is withdrawn, even with a difference to cover it" {
+  rule = "only a waiting sack"
+  expect is_allowed("maja", state => state.withdraw(3, "maja"))
+  expect breaks(rule, "ana", state => state.withdraw(2, "ana"))
+  expect breaks(rule, "maja", state => state.withdraw(4, "maja"))
+  expect breaks(rule, "maja", state => state.put_box(5, :withdrawn, "maja"))
+  expect breaks(rule, "maja", state => {
+    state.withdraw(8, "maja")
+    state.differences.put(2, difference(:box(8), 700, 0))
+  })
+}
+
+test "a withdrawal keeps the sack's label, and says who did it and when" {
+  expect breaks("who did it and when", "maja", state => {
+    state.withdraw(3, "maja")
+    state.edit_box(3, box => match each(0..3) {
+      0 => box.label = "April"
+      1 => box.changed = stamp("ana")
+      else => box.changed.at += 1s
+    })
+  })
 }
 
 test "a box is sorted only if it was claimed, and then has a report" {
