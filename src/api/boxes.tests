@@ -1,4 +1,5 @@
 import json
+import tasks
 import server/scenarios { Reply, TestClient }
 import ../ledger { Balance }
 import ./club { People, with_club, with_server }
@@ -168,5 +169,43 @@ test "withdrawn sacks are listed oldest first, each with the time of its withdra
     page = "/boxes?status=withdrawn&limit=2"
     expect listed(ana, page) == [1, 2]
     expect listed(ana, "{page}&from={ana.get(page).text_at("next")}") == [3]
+  })
+}
+
+test "of a withdrawal and a claim at once, only one gets the sack" {
+  with_club((People { maja, ana, .. }) => {
+    (withdrawn, claimed) = simulate(
+      only: [],
+      () => tasks.all(() => withdraw_box(maja, 1), () => club.claim_box(ana, 1, piles: 2)),
+    )
+
+    status = ana.get("/boxes/1").text_at("status")
+    outcome = (withdrawn.status(), claimed.status(), status, balance(ana).received)
+    expect outcome is (200, 409, "withdrawn", 0) | (409, 201, "claimed", 1_000)
+  })
+}
+
+test "of two withdrawals at once, one goes on record" {
+  with_club((People { maja, ana, .. }) => {
+    replies = simulate(only: [], () => tasks.map_index(2, _ => withdraw_box(maja, 1)))
+    [accepted, refused] = replies.sorted_by(reply => reply.status()) else panic("two were sent")
+    expect accepted.body == ana.get("/boxes/1").body
+    expect refusal(refused) == "409 already_withdrawn" and balance(ana) == Balance {}
+  })
+}
+
+test "whatever fails, a withdrawal is saved whole or not at all, and can be retried" {
+  set_time_limit(120s)
+  with_club((People { maja, ana, .. }) => {
+    with_key = maja.with_header("idempotency-key", "once")
+    first = simulate(() => withdraw_box(with_key, 1))
+    between = (listed(ana, "/boxes"), listed(ana, "/boxes?status=withdrawn"), balance(ana).received)
+    expect between is ([], [1], 0)
+      or (between is ([1], [], 1_000) and first.end is not :status(200))
+
+    retried = withdraw_box(with_key, 1)
+    expect retried.text_at("status") == "withdrawn" and retried.body == ana.get("/boxes/1").body
+    if first.end is :status(200) { expect retried.body == first.body }
+    expect balance(ana) == Balance {}
   })
 }
