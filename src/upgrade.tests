@@ -7,9 +7,10 @@ import ./main
 
 const old_files = embed "before_shipments/"
 
+// Tests use a fast hash, which the folder's own manager's password doesn't match.
+const settings: [Str] = ["DATA=old", "MANAGER_NAME=nina", "MANAGER_PASSWORD=nina password"]
+
 test "older data opens as it was, and its open bundles count as old enough" with scenarios {
-  // Tests use a fast hash, which the folder's own manager's password doesn't match.
-  settings: [Str] = ["DATA=old", "MANAGER_NAME=nina", "MANAGER_PASSWORD=nina password"]
   scenarios.run(main.main, autostart: false, settings: settings, () => {
     for (name, bytes) in old_files { scenarios.write_file("old/{name}", bytes) }
     scenarios.start([])
@@ -28,5 +29,29 @@ test "older data opens as it was, and its open bundles count as old enough" with
     expect nina.post("/shipments/1/return", "").status() == 200
     expect not nina.get("/bundles/4").body.contains("started")
     expect nina.get("/due?days=3650").int_at("items.1.cards") == 5
+  })
+}
+
+// The last build without withdrawals wrote this one, which has a box in each of its statuses. Boxes
+// 5 and 6 are the same sack of 300, entered twice by Maja.
+const files_before_withdrawals = embed "before_withdrawals/"
+
+test "older boxes keep their statuses, and an older sack can be withdrawn" with scenarios {
+  scenarios.run(main.main, autostart: false, settings: settings, () => {
+    for (name, bytes) in files_before_withdrawals { scenarios.write_file("old/{name}", bytes) }
+    scenarios.start([])
+    nina = club.log_in("nina")
+    for at, status in ["sorted", "held", "sorted", "written_off", "claimed", "waiting"] {
+      expect nina.get("/boxes/{at + 1}").text_at("status") == status
+    }
+
+    expect nina.get("/boxes?status=withdrawn").int_at("items.size") == 0
+    expect nina.get("/balance").body
+      == `{"received":800,"extra":0,"missing":4,"in_boxes":607,"in_open_bundles":0,"in_closed_bundles":0,"mailed":180,"written_off":9}`
+
+    expect nina.post("/boxes/6/withdraw", "").text_at("changed.name") == "nina"
+    expect nina.get("/balance").body
+      == `{"received":500,"extra":0,"missing":4,"in_boxes":307,"in_open_bundles":0,"in_closed_bundles":0,"mailed":180,"written_off":9}`
+    expect club.receive(nina, 5) == 7
   })
 }

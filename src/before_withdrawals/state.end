@@ -1,0 +1,2 @@
+
+3450984885 7863 19 2 4683
