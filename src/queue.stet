@@ -153,6 +153,26 @@ pub fn write_off(edit state: State, number: BoxNumber, by: Stamp) {
 // Strikes out a sack that was entered by mistake. A box made from a pile was never entered, and a
 // sack that isn't waiting is being sorted, or has been.
 pub fn withdraw(edit state: State, number: BoxNumber, by: Stamp) {
+  claim succeeds
+    == ((old state).boxes.row(number) is some(box)
+      and box.from_box is none
+      and box.status is :waiting)
+  claim if fails { identical(state, old state) }
+
+  // The sack stays on record, and just its cards leave both sides of the balance.
+  claim if succeeds {
+    (old state).boxes.row(number) is some(sack)
+      and state.boxes.row(number) == CardBox { ..sack, status: :withdrawn, changed: by }
+      and state.boxes.sum_change(old state.boxes, CardBox.cards_received) == -sack.cards
+      and state.boxes.sum_change(old state.boxes, CardBox.cards_inside) == -sack.cards
+  }
+
+  // Nobody's sorting is lost, and no card is recorded as missing.
+  claim identical(state, State { ..old state, boxes: state.boxes })
+  claim every other: BoxNumber {
+    if other != number { state.boxes.row(other) == (old state).boxes.row(other) }
+  }
+
   box = find(state, number)
   if box.status is :withdrawn {
     fail error.conflict("The sack is already withdrawn.", code: "already_withdrawn")

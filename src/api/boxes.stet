@@ -73,6 +73,8 @@ fn write_off(caller: Staff<Text>, request: Request, number: BoxNumber) -> Respon
 }
 
 fn withdraw(caller: Staff<Text>, request: Request, number: BoxNumber) -> Response {
+  claim before queue.withdraw(_, box, _) { box == number }
+
   database.write(request, caller, (state, tx) => {
     queue.withdraw(edit state, number, Stamp.of(tx))
     http.json_of(200, BoxReply.of(number, queue.find(state, number)))
