@@ -173,6 +173,16 @@ fn mail_largest_shipments(api: web.Client) {
   if read_all(api, "shipments").size != 200 { panic("shipments are left out") }
 }
 
+// Enters and withdraws a full page of the largest sacks, with the longest labels.
+fn withdraw_largest_sacks(api: web.Client) {
+  sack = json.object().put("label", "x".repeat(200)).put("cards", 50_000).finish()
+  numbers = List.filled_by(200, _ => api.post_json<json.Tree>("/boxes", sack).at("number").int())
+  _ = post_twice(api, "/boxes/{numbers[0]}/withdraw", :empty, "mistake")
+  _ = tasks.map(numbers[1..], max_tasks: 32, number => {
+    _ = api.request("/boxes/{number}/withdraw", web.Request { method: "POST" })
+  })
+}
+
 fn main() {
   url = settings.url("URL") else panic("URL isn't set")
   var api = web.Client { site: web.site(url) }, server = start()
@@ -194,6 +204,14 @@ fn main() {
   if api.get_json<json.Tree>("/balance").at("mailed").int() != 400_000 {
     panic("shipments are lost")
   }
+
+  before = api.get_json<json.Tree>("/balance")
+  withdraw_largest_sacks(api)
+  _ = exec.stop(server, :kill, 0s)
+  server = start()
+  if api.get_json<json.Tree>("/balance") != before { panic("withdrawn sacks still count") }
+  withdrawn = api.get_json<json.Tree>("/boxes?status=withdrawn&limit=200")
+  if withdrawn.at("items").items().count() != 200 { panic("withdrawn sacks are lost") }
 
   if exec.stop(server, :term, 10s) is not :exited(0) { panic("the server didn't stop cleanly") }
 }
