@@ -67,6 +67,27 @@ had already mailed then are still closed, and are due until you enter a shipment
 the data folder before you upgrade, since the older build refuses it once it has a new bundle or a
 shipment.
 
+## Putting a mistaken entry right
+
+If a sack was entered twice, or with the wrong count, a manager withdraws it, and enters it again if
+need be. Going on from above:
+
+    api POST /boxes '{"label":"May sack","cards":5000}'  # box 3, which should have 500
+    api POST /boxes/3/withdraw
+    api POST /boxes '{"label":"May sack","cards":500}'   # box 4, so write that number on the sack
+    api GET '/boxes?status=withdrawn'                    # box 3, with who withdrew it and when
+    api GET /balance                                     # 1,500 received: the March sack and box 4
+
+A withdrawal is final. If you withdraw the wrong sack, enter it again.
+
+Only a sack that's waiting can be withdrawn. If it's claimed, check with whoever has it, and put it
+back with `DELETE /boxes/:number/claim` first. Once it's reported, its count and any difference stay
+on record, even if every pile was 0. A box made from a pile can't be withdrawn either, and a wrong
+count there is recorded as a difference when it's sorted.
+
+Back up the data folder before you upgrade, since a build from before withdrawals refuses it once a
+sack has been withdrawn.
+
 ## Call signs and weights
 
 A call sign is matched as it's given, from the left, and the service doesn't pick the home call sign
@@ -106,7 +127,8 @@ remove each other, and any later one can remove them.
 | `GET /destinations`, `GET /destinations/:code` | member | Lists them, or shows one |
 | `GET /lookup?call=` | member | A call sign's destination |
 | `POST /boxes` | manager | `{label, cards}` queues a sack |
-| `GET /boxes?status=`, `GET /boxes/:number` | member | Oldest first: `waiting` (the default), `claimed`, `sorted`, `held` or `written_off` |
+| `GET /boxes?status=`, `GET /boxes/:number` | member | Oldest first: `waiting` (the default), `claimed`, `sorted`, `held`, `written_off` or `withdrawn` |
+| `POST /boxes/:number/withdraw` | manager | Strikes out a waiting sack, whose cards then leave the balance. Any other box gets 409: `already_withdrawn`, `not_a_sack` if it was made from a pile, or else `not_waiting` |
 | `POST /boxes/:number/claim` | member | `{piles}` takes the box, and gives its scheme |
 | `DELETE /boxes/:number/claim` | holder, manager | Puts the box back in the queue |
 | `GET /boxes/:number/scheme` | member | A claimed box's scheme |
@@ -155,6 +177,11 @@ Proved of a report:
 - (5) The saved report accounts for each pile's whole count, and each bundle and new box gains just
   what the report says. If the total isn't the box's count, a difference is recorded with both.
 
+Proved of a withdrawal:
+- It's accepted just if the box is a sack and is waiting. One that's refused changes nothing.
+- (5) The cards received and the cards in boxes each fall by just that sack's count. No other box
+  changes, nor any scheme, bundle or report, and no difference is recorded.
+
 Proved of saving a destination:
 - (8) If it exists, each field that's left out keeps its value. Each one that's given is saved.
 
@@ -178,8 +205,8 @@ Proved of a shipment of 1 to 200 different bundles, and of a return:
 Proved of every change that any route saves:
 - (1) No prefix or exception has two destinations, and no destination is removed.
 - (5) The cards received, with the recorded differences, equal those in boxes (written off or not)
-  and bundles (mailed or not), so the sums in `/balance` add up. No report or difference is changed
-  or removed.
+  and bundles (mailed or not), so the sums in `/balance` add up. A withdrawn sack counts on neither
+  side. No report or difference is changed or removed.
 - (5) A box keeps its count and its destinations, though a held one may be opened up to all.
 - (6) Nobody claims a box in another's name. Only its holder changes a claimed box, though a manager
   may put it back. A box has a scheme exactly while it's claimed, and that scheme is never replaced.
@@ -195,6 +222,9 @@ Proved of every change that any route saves:
   destination and has its count. It doesn't change until that shipment is returned.
 - (12) A shipment is never removed, and changes only once, by being returned.
 - (13) The balance's `mailed` equals the cards in shipments that haven't been returned.
+- (14) Only a waiting sack becomes withdrawn. It keeps its label and its count, and is stamped with
+  the caller's id and the time. It's never changed or removed after that, so no other box gets its
+  number.
 
 What's proved of all the rows together (the balance, which boxes have schemes, open bundles'
 weights, which shipment has a mailed bundle, and that no prefix has two destinations) is proved from
@@ -216,18 +246,19 @@ Only tested:
   later. That sorting comes to an end is also only tested.
 - That a pile joins the oldest open bundle, and that the report says which bundles it closed.
 - Which refusal a shipment, a return or a mailed bundle's recount gets, and which bundle it names.
+- Which refusal a withdrawal or a withdrawn box gets, the name in its stamp, and the lists of boxes.
 - That due bundles and a shipment's come lowest number first, and that a full due list has the
   lowest. Also their grams, their totals, which destinations `/due` shows, and the lists of
   shipments. Bundles, shipments and what's due are compared with a plain model, over drawn sequences
   of requests.
-- That a data folder from before there were shipments opens as it was.
+- That a data folder from before there were shipments, or withdrawals, opens as it was.
 - That only a held box is written off or requeued.
 - That a new destination gets the defaults, and that null is refused.
 - That the routes pass on what the manager sent, including a recount's two numbers, look up the call
-  sign that was asked for, and send the destination, scheme, report or shipment that was saved, as
-  JSON.
-- That a route adds no refusal of its own. Which claims, reports, recounts, shipments and returns
-  are accepted is proved of the code that the routes call.
+  sign that was asked for, and send the destination, box, scheme, report or shipment that was saved,
+  as JSON.
+- That a route adds no refusal of its own. Which claims, reports, withdrawals, recounts, shipments
+  and returns are accepted is proved of the code that the routes call.
 - How `/balance` divides its totals: extra or missing, open or closed, and written off or not.
 - Who may remove whom, what a removal ends, and that a removed manager doesn't come back.
 - Who may call each route, races, crashes, retries and the largest sizes.
