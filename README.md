@@ -154,6 +154,11 @@ send the same `Idempotency-Key` header. NOTES.md has the finer rules and the lim
 The numbers are those of the rules in NOTES.md. The proofs take it that the store works as
 documented. They don't show that a request never panics, which would save nothing.
 
+What's said of a request is proved of the code that its route calls. Who may call each route, and
+that a route adds no refusal of its own, are only tested.
+
+A *finished* pile has one destination, and joins its bundles. A *shared* pile is sorted again.
+
 Proved of a claim and its scheme:
 - (1) A lookup finds a prefix or an exception whenever one covers the call sign. An exception wins,
   and otherwise the longest prefix.
@@ -164,21 +169,21 @@ Proved of a claim and its scheme:
 - (1, 2) The labels in the reply lead each call sign to that pile and to no other, for a volunteer
   who looks for an exception, then for the longest prefix, and otherwise takes the last pile.
 - (3) The scheme has no more piles than the request says that the table holds.
-- (4) If a destination has a pile of its own, so does every one in the box that the manager expects
-  more cards for.
-- (6) A member's claim is accepted just if the box is waiting and they aren't at their limit of
-  claims.
+- (4) If a destination has a finished pile, so does every one in the box that the manager expects
+  more cards for. That any destination gets one, and that sorting comes to an end, are only tested.
+- (6) A member's claim is accepted exactly when the box is waiting and they aren't at their limit of
+  claims. Counting their claims, and the limit of 20, are only tested.
 
 Proved of a report:
-- (6) It's accepted just if it comes from the box's holder, and has a count for each pile, with
+- (6) It's accepted exactly when it comes from the box's holder, and has a count for each pile, with
   100,000 cards or fewer in all.
-- (2) A finished pile joins bundles of its own destination. A mixed one becomes a new box that lists
-  that pile's destinations, and is held if there are none.
+- (2) A finished pile joins bundles of its own destination. A shared one becomes a new box that
+  lists that pile's destinations, and is held for a manager if there are none.
 - (5) The saved report accounts for each pile's whole count, and each bundle and new box gains just
   what the report says. If the total isn't the box's count, a difference is recorded with both.
 
 Proved of a withdrawal:
-- It's accepted just if the box is a sack and is waiting. One that's refused changes nothing.
+- It's accepted exactly when the box is a sack and is waiting. One that's refused changes nothing.
 - (5) The cards received and the cards in boxes each fall by just that sack's count. No other box
   changes, nor any scheme, bundle or report, and no difference is recorded.
 
@@ -186,67 +191,71 @@ Proved of saving a destination:
 - (8) If it exists, each field that's left out keeps its value. Each one that's given is saved.
 
 Proved of a recount:
-- (9) It's accepted just if the bundle exists, isn't mailed and, if `expected` is given, has that
-  count. The bundle then has the new count. One that's refused changes nothing.
+- (9) It's accepted exactly when the bundle exists, isn't mailed and, if `expected` is given, has
+  that count. The bundle then has the new count. One that's refused changes nothing.
 
 Proved of the bundles that are listed as due for a destination:
 - There are at most 200. Each is that destination's, and is closed, or else is open, has cards and
   is old enough. If there are fewer than 200, no such bundle is left out.
 
 Proved of a shipment of 1 to 200 different bundles, and of a return:
-- (12) A shipment is accepted just if each bundle exists, isn't mailed, is that destination's and
-  has the count that was given. It's saved under an unused number with just those bundles and
+- (12) A shipment is accepted exactly when each bundle exists, isn't mailed, is that destination's
+  and has the count that was given. It's saved under an unused number with just those bundles and
   counts. They are then mailed in it, and no other bundle changes. One that's refused changes
   nothing.
-- A return is accepted just if the shipment exists and hasn't been returned. Its bundles leave it
-  with their counts. A closed one keeps its weights, and an open one gets its destination's. No
+- A return is accepted exactly when the shipment exists and hasn't been returned. Its bundles leave
+  it with their counts. A closed one keeps its weights, and an open one gets its destination's. No
   other bundle changes, and no difference is recorded. One that's refused changes nothing.
 
 Proved of every change that any route saves:
 - (1) No prefix or exception has two destinations, and no destination is removed.
-- (5) The cards received, with the recorded differences, equal those in boxes (written off or not)
-  and bundles (mailed or not), so the sums in `/balance` add up. A withdrawn sack counts on neither
-  side. No report or difference is changed or removed.
-- (5) A box keeps its count and its destinations, though a held one may be opened up to all.
+- (5) The sums in `/balance` add up: the cards received, plus the extra and less the missing, equal
+  those in boxes, in bundles, mailed and written off. A withdrawn sack counts on neither side.
+- (5) No report or difference is changed or removed.
+- (5) A box keeps its count. It keeps its destinations too, except that a held box may be requeued
+  for all destinations.
 - (6) Nobody claims a box in another's name. Only its holder changes a claimed box, though a manager
   may put it back. A box has a scheme exactly while it's claimed, and that scheme is never replaced.
 - (6) Only a claimed box becomes sorted, and then it has a report. A box that's sorted or written
   off never changes again.
-- (2, 7) A bundle keeps its destination and the time that it was started, which is that of the
-  change that made it. Unless it's mailed, it's closed exactly when it has reached its mailing
-  weight. But for a recount, it loses no card, takes none after the one that closes it, and once
-  it's closed is only mailed or returned. A recount records the old count and the new.
+- (2) A bundle keeps its destination, and its `started` is always the time that it was made.
+- (7) Unless it's mailed, a bundle is closed exactly when it has reached its mailing weight. No pile
+  adds a card after the one that closes it.
+- (5, 7) Only a recount lowers a bundle's count, or changes a closed one's. The old count and the
+  new are then recorded as a difference.
 - (7) An open bundle has its destination's current weights. A closed one keeps those that it closed
   with, unless a recount finds it short of them.
 - (11) A mailed bundle is in exactly one shipment that hasn't been returned, which is for its
   destination and has its count. It doesn't change until that shipment is returned.
 - (12) A shipment is never removed, and changes only once, by being returned.
 - (13) The balance's `mailed` equals the cards in shipments that haven't been returned.
-- (14) Only a waiting sack becomes withdrawn. It keeps its label and its count, and is stamped with
-  the caller's id and the time. It's never changed or removed after that, so no other box gets its
-  number.
+- (14) Only a waiting sack becomes withdrawn. It keeps its label and its count, and its `changed`
+  has the caller's id and the time. It's never changed or removed after that, so no other box gets
+  its number.
 
-What's proved of all the rows together (the balance, which boxes have schemes, open bundles'
-weights, which shipment has a mailed bundle, and that no prefix has two destinations) is proved from
-an empty store onward. A data folder that was edited by other means, or written before a rule was
-added, isn't covered.
+Some of these rules are proved to stay true, starting from an empty data folder. So they aren't
+proved of one that was edited by other means, or written before the rule was added. They are the
+balance and its `mailed`, which boxes have schemes, open bundles' weights, which shipment has a
+mailed bundle, and that no prefix or exception has two destinations, which the labels rely on.
 
 Checked on every change, and not proved: the limits on destinations, prefixes and exceptions.
 
-Rule 10 rests on the server library, which lets a manager remove only a member with a lower role. The
-compiler checks that the program changes no role, and doesn't use the library's ways round that
-check. The role that's worked out for a new manager is proved to be above all those in the list of
-members. That the list is whole, and that the manager gets that role, are only tested.
+Rule 10, that no manager can remove themselves or a later one, is only partly proved. Each member
+has a rank, and the server library lets a manager remove only someone of a lower rank. The compiler
+checks that the program never changes a rank or goes round the library's check. The rank that's
+worked out for a new manager is proved to be above all those in the list of members. That the list
+is whole, and that the manager gets that rank, are only tested.
 
 Only tested:
 - That no way of sorting handles fewer cards, if the volumes are as expected, later tables are the
   same size, and each keeps a pile that takes unexpected cards. For up to eight destinations, the
   plan is compared with trying every layout. For 80 to 200 destinations and 6 to 24 piles, it's
   compared with a second method, which also takes it that a busier destination never has to finish
-  later. That sorting comes to an end is also only tested.
+  later.
 - That a pile joins the oldest open bundle, and that the report says which bundles it closed.
 - Which refusal a shipment, a return or a mailed bundle's recount gets, and which bundle it names.
-- Which refusal a withdrawal or a withdrawn box gets, the name in its stamp, and the lists of boxes.
+- Which refusal a withdrawal or a withdrawn box gets, the name in its `changed`, and the lists of
+  boxes.
 - That due bundles and a shipment's come lowest number first, and that a full due list has the
   lowest. Also their grams, their totals, which destinations `/due` shows, and the lists of
   shipments. Bundles, shipments and what's due are compared with a plain model, over drawn sequences
@@ -254,11 +263,9 @@ Only tested:
 - That a data folder from before there were shipments, or withdrawals, opens as it was.
 - That only a held box is written off or requeued.
 - That a new destination gets the defaults, and that null is refused.
-- That the routes pass on what the manager sent, including a recount's two numbers, look up the call
-  sign that was asked for, and send the destination, box, scheme, report or shipment that was saved,
-  as JSON.
-- That a route adds no refusal of its own. Which claims, reports, withdrawals, recounts, shipments
-  and returns are accepted is proved of the code that the routes call.
+- That the routes use what was sent, such as a new sack's count, a recount's two numbers, the `days`
+  for `/due`, and the call sign to look up, in capitals or not.
+- That the JSON in a reply shows the destination, box, scheme, report or shipment that was saved.
 - How `/balance` divides its totals: extra or missing, open or closed, and written off or not.
 - Who may remove whom, what a removal ends, and that a removed manager doesn't come back.
-- Who may call each route, races, crashes, retries and the largest sizes.
+- Races, crashes, retries and the largest sizes.
