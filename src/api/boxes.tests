@@ -2,7 +2,7 @@ import json
 import tasks
 import server/scenarios { Reply, TestClient }
 import ../ledger { Balance }
-import ./club { People, with_club, with_server }
+import ./club { People, refusal, with_club, with_server }
 
 with scenarios
 
@@ -54,8 +54,6 @@ test "only held cards are written off, and that's final" {
 fn withdraw_box(member: TestClient, number: Int) -> Reply {
   member.post("/boxes/{number}/withdraw", "")
 }
-
-fn refusal(reply: Reply) -> Text { "{reply.status()} {reply.text_at("error")}" }
 
 fn listed(member: TestClient, path: Str) -> List<Int> {
   json.decode<Page<BoxReply>>(member.get(path).body).items.map(box => box.number)

@@ -98,6 +98,16 @@ pub fn claim_box(member: TestClient, number: Int, piles: Int) -> Reply {
   member.post("/boxes/{number}/claim", json.object().put("piles", piles).finish())
 }
 
+// The destinations on each pile of a scheme.
+pub fn piles_in(scheme: Reply) -> List<List<Text>> {
+  List.filled_by(
+    scheme.int_at("piles.size"),
+    at => json.decode<List<Text>>(scheme.json_at("piles.{at}.destinations")),
+  )
+}
+
+pub fn refusal(reply: Reply) -> Text { "{reply.status()} {reply.text_at("error")}" }
+
 pub fn report(member: TestClient, number: Int, counts: List<Int>) -> Reply {
   member.post("/boxes/{number}/report", json.object().put("counts", counts).finish())
 }

@@ -1,7 +1,7 @@
 import tasks
-import server/scenarios
+import server/scenarios { Reply, TestClient }
 import ../records { ToBox, ToBundle }
-import ./club { People, with_club }
+import ./club { People, refusal, with_club }
 
 with scenarios
 
@@ -54,5 +54,57 @@ test "a box that's reported twice at once is counted once" {
     expect statuses.sorted() == [201, 409]
     expect ana.get("/boxes").int_at("items.size") == 1
     expect club.claim_box(ana, 1, piles: 2).text_at("error") == "not_waiting"
+  })
+}
+
+fn send(member: TestClient, number: Int, body: Str) -> Reply {
+  member.post("/boxes/{number}/report", body)
+}
+
+fn bundle_summary(member: TestClient, number: Int) -> Text {
+  bundle = member.get("/bundles/{number}")
+  "{bundle.text_at("destination")} {bundle.int_at("cards")}"
+}
+
+test "counts that are misplaced are refused, and the right ones are then booked" {
+  club.with_server(() => {
+    maja = club.log_in("maja")
+    ana = club.add_volunteer(maja, "ana")
+    club.save_destination(maja, "DARC", ["DL"], 900)
+    club.save_destination(maja, "ARI", ["I"], 300)
+
+    // Ana sorts a sack, and its piles swap before she claims it again.
+    first = club.claim_box(ana, club.receive(maja, 1_000), piles: 3)
+    expect club.piles_in(first) == [["DARC"], ["ARI"], []]
+    expect maja.delete("/boxes/1/claim").status() == 204
+    club.save_destination(maja, "ARI", ["I"], 1_000)
+    expect refusal(club.report(ana, 1, [600, 400, 0])) == "409 not_claimed"
+    second = club.claim_box(ana, 1, piles: 3)
+    expect club.piles_in(second) == [["ARI"], ["DARC"], []]
+    for body in [
+      `{"counts":[600,400,0]}`,
+      `{"counts":[600,400,0],"scheme":1}`,
+      `{"counts":[600,400,0],"scheme":3}`,
+      `{"counts":[600,400]}`,
+    ] {
+      reply = send(ana, 1, body)
+      expect reply.status() == 409 and reply.text_at("error") == "scheme_changed"
+      expect reply.text_at("message").contains("Check your piles")
+    }
+
+    expect first.int_at("scheme") == 1 and second.int_at("scheme") == 2
+    expect send(maja, 1, `{"counts":[600,400,0],"scheme":1}`).status() == 403
+    expect ana.get("/bundles/1").status() == 404
+    expect ana.get("/differences").int_at("items.size") == 0
+
+    // She reports by the new scheme, after a restart.
+    scenarios.start([])
+    expect ana.get("/boxes/1/scheme").body == second.body
+    for field in [`"scheme":0`, `"scheme":null`, `"scheme":"two"`, `"scheme":"2"`, `"scheme":1.5`] {
+      expect send(ana, 1, "\{\"counts\":[400,600,0],{field}}").status() == 400
+    }
+
+    expect send(ana, 1, `{"counts":[400,600,0],"scheme":2}`).status() == 201
+    expect bundle_summary(ana, 1) == "ARI 400" and bundle_summary(ana, 2) == "DARC 600"
   })
 }
