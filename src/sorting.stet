@@ -1,7 +1,7 @@
 // What becomes of the piles that a volunteer reports.
 import error
 import ./bundle { Bundle, BundleNumber }
-import ./card_box { BoxNumber, CardBox, CardCount }
+import ./card_box { BoxNumber, CardBox, CardCount, SchemeNumber }
 import ./ledger
 import ./outgoing
 import ./queue
@@ -10,18 +10,28 @@ import ./scheme { Pile }
 import ./stamp { Stamp }
 import ./state { State }
 
-// `counts` has the cards on each pile of the box's scheme.
-pub fn report(edit state: State, number: BoxNumber, counts: [CardCount], note: Note, by: Stamp) {
+// `counts` has the cards on each pile of the scheme that the volunteer sorted by.
+pub fn report(
+  edit state: State,
+  number: BoxNumber,
+  sorted_by: SchemeNumber,
+  counts: [CardCount],
+  note: Note,
+  by: Stamp,
+) {
   claim if succeeds { balances_but_for(old state, state, 0) }
   claim outgoing.only_filled(old state, state, by.at)
 
-  // It's accepted just if it's from the box's holder, and has a believable count for each pile.
+  // It's accepted just if it's from the box's holder, is for the box's present scheme, and has a
+  // believable count for each pile.
   claim succeeds
     == ((old state).boxes.row(number) is some(box)
       and box.status is :claimed
       and box.changed.member_id == by.member_id
+      and box.scheme_number == sorted_by
       and (old state).schemes.row(number)?.piles.size == counts.size
       and counts.sum(count => Int(count)) <= 100_000)
+  claim if fails { identical(state, old state) }
 
   claim if succeeds { records_difference(number, counts, old state, state) }
 

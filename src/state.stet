@@ -143,6 +143,14 @@ fn was_waiting_sack(was: CardBox?, now: CardBox) -> Bool {
   sack.from_box is none and sack == CardBox { ..now, status: :waiting, changed: sack.changed }
 }
 
+// Whether a box's scheme number starts at 1, and goes up by one just when a claim is released.
+fn has_right_scheme_number(was: CardBox?, now: CardBox?) -> Bool {
+  later = now else return false
+  earlier = was else return later.scheme_number == 1
+  is_released = earlier.status is :claimed and later.status is not :claimed | :sorted
+  later.scheme_number - earlier.scheme_number == if is_released { 1 } else { 0 }
+}
+
 // Whether a bundle was new or open, lost no card, and took none after it reached mailing weight.
 pub fn is_filling(was: Bundle?, now: Bundle?) -> Bool {
   Bundle { weights, cards, .. } = now else return false
@@ -437,6 +445,12 @@ pub State is saved_state.Stored {
     schemes_stay = schemes.all_changes(before.schemes, (_, was, now) => was is none or now is none)
     kept_schemes = tx.keeps_rule("a scheme is never replaced", schemes_stay)
     proved require kept_schemes
+
+    are_numbered =
+      boxes.all_changes(before.boxes, (_, was, now) => has_right_scheme_number(was, now))
+    kept_numbers =
+      tx.keeps_rule("a box's schemes are numbered from 1, one for each claim", are_numbered)
+    proved require kept_numbers
 
     // Schemes, boxes and bundles name them.
     none_removed = destinations.all_changes(before.destinations, (_, _, now) => now is not none)

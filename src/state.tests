@@ -23,6 +23,11 @@ fn State.edit_box(edit self, number: BoxNumber, make_edit: fn(edit CardBox)) {
   _ = @boxes.update(number, make_edit)
 }
 
+fn State.release(edit self, number: BoxNumber, by: Str) {
+  @put_box(number, :waiting, by)
+  @edit_box(number, box => { box.scheme_number = 2 })
+}
+
 fn State.withdraw(edit self, number: BoxNumber, by: Str) {
   @edit_box(number, box => {
     box = CardBox { ..box, status: :withdrawn, changed: stamp(by) }
@@ -134,8 +139,8 @@ test "a sorted box can't be queued again, even with a difference to cover it" {
 }
 
 test "only its holder changes a claimed box, though a manager may free it" {
-  expect is_allowed(each("ana", "maja"), state => state.put_box(2, :waiting, "ana"))
-  expect breaks("only its holder", "bor", state => state.put_box(2, :waiting, "bor"))
+  expect is_allowed(each("ana", "maja"), state => state.release(2, "ana"))
+  expect breaks("only its holder", "bor", state => state.release(2, "bor"))
   expect breaks("only its holder", "maja", state => state.put_box(2, :claimed, "maja"))
 }
 
@@ -390,6 +395,20 @@ test "a claimed box's scheme isn't replaced or removed, even by its holder" {
     state => state.schemes.put(2, Scheme([], Map.of_pairs([("ARI", 1)]), 2)),
   )
   expect breaks("exactly while", user_id, state => state.schemes.remove(2))
+}
+
+test "a box's scheme number starts at 1, and goes up by one just when a claim is released" {
+  rule = "one for each claim"
+  expect breaks(rule, "ana", state => {
+    state.release(2, "ana")
+    state.edit_box(2, box => { box.scheme_number = each(1, 3) })
+  })
+
+  expect breaks(rule, "ana", state => {
+    number = each(2, 3, 5)
+    if number == 5 { state.put_box(5, :waiting, "ana") }
+    state.edit_box(number, box => { box.scheme_number = 2 })
+  })
 }
 
 test "a box that isn't claimed has no scheme" {

@@ -29,7 +29,7 @@ data BoxReply is Json {
 }
 
 fn BoxReply.of(number: BoxNumber, box: CardBox) -> BoxReply {
-  CardBox { label, cards, from_box, destinations, status, changed } = box
+  CardBox { label, cards, from_box, destinations, status, changed, scheme_number: _ } = box
   BoxReply { number, label, cards, from_box, destinations, status, changed }
 }
 

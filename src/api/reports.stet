@@ -3,7 +3,7 @@ import error
 import json { Json }
 import server/http { Request, Response, SignedIn }
 import server/verbs { Verbs }
-import ../card_box { BoxNumber, CardCount }
+import ../card_box { BoxNumber, CardCount, SchemeNumber }
 import ../records { Move, Note }
 import ../sorting
 import ../stamp { Stamp }
@@ -22,13 +22,15 @@ fn ReportReply.of(state: State, number: BoxNumber) -> ReportReply {
   ReportReply { moves: error.found(state.reports.get(number)) }
 }
 
-data Report is Json { counts: List<CardCount>, note: Note = "" }
+data Report is Json { scheme: SchemeNumber = 1, counts: List<CardCount>, note: Note = "" }
 
 fn report(caller: SignedIn<Text>, request: Request, number: BoxNumber, body: Report) -> Response {
-  claim before sorting.report(_, box, counts, _, _) { box == number and counts == body.counts }
+  claim before sorting.report(_, box, scheme, counts, _, _) {
+    box == number and scheme == body.scheme and counts == body.counts
+  }
 
   database.write(request, caller, (state, tx) => {
-    sorting.report(edit state, number, body.counts, body.note, Stamp.of(tx))
+    sorting.report(edit state, number, body.scheme, body.counts, body.note, Stamp.of(tx))
     http.json_of(201, ReportReply.of(state, number))
   })
 }

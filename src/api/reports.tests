@@ -108,3 +108,46 @@ test "counts that are misplaced are refused, and the right ones are then booked"
     expect bundle_summary(ana, 1) == "ARI 400" and bundle_summary(ana, 2) == "DARC 600"
   })
 }
+
+// The ways in which a claim ends without a report.
+type Ending = given_up | released | holder_removed
+type Rounds = List<(Ending, Bool)> where it.size <= 5
+
+test "however its claims ended, a box takes only the counts of its present scheme" (
+  rounds: Rounds,
+) {
+  set_time_limit(120s)
+  with_club((People { maja, ana, .. }) => {
+    var holder = copy ana
+    var schemes: List<Reply> = [club.claim_box(holder, 1, piles: 3)]
+    for at, (ending, is_italy_busiest) in rounds {
+      match ending {
+        :given_up => expect holder.delete("/boxes/1/claim").status() == 204
+        :released => expect maja.delete("/boxes/1/claim").status() == 204
+        :holder_removed => {
+          id = maja.get("/boxes/1").text_at("changed.member_id")
+          expect maja.delete("/members/{id}").status() == 204
+          holder = club.add_volunteer(maja, "helper{at}")
+        }
+      }
+
+      club.save_destination(maja, "ARI", ["I"], if is_italy_busiest { 1_000 } else { 300 })
+      schemes.push(club.claim_box(holder, 1, piles: 3))
+    }
+
+    // The sack has 600 German cards and 400 Italian ones, and is reported by each scheme in turn.
+    for at, scheme in schemes {
+      counts = club.piles_in(scheme).map(pile => match pile {
+        ["DARC"] => 600
+        ["ARI"] => 400
+        else => 0
+      })
+
+      reply = send(holder, 1, json.object().put("scheme", at + 1).put("counts", counts).finish())
+      expect reply.status() == if at == rounds.size { 201 } else { 409 }
+      expect scheme.int_at("scheme") == at + 1
+    }
+
+    expect [1, 2].map(number => bundle_summary(maja, number)).sorted() == ["ARI 400", "DARC 600"]
+  })
+}
