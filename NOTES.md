@@ -28,6 +28,7 @@
     still adds up.
 14. A withdrawn sack stays on record for good, with who withdrew it and when, and never changes
     again.
+15. A report is accepted only for the scheme that it names. A refused one changes nothing.
 
 ## Other rules
 - An exception is one whole call sign. Call signs and prefixes are 1 to 32 letters, digits and
@@ -44,6 +45,11 @@
   the wrong box. It's never mailed, so a destination that's alone on it is sorted once more. If it
   has no destinations of its own, it becomes a held box, which waits for a manager.
 - A scheme is fixed when the box is claimed. The manager's later edits apply to later claims.
+- Every claim on a box gets the next scheme number, even if its piles are the same as before, or
+  it's another member's. In a data folder from before schemes had numbers, a box's present scheme,
+  or else its next, is number 1.
+- A report with a malformed field gets 400 first. Then come the checks on the box, its holder, the
+  scheme's number and the counts, in that order.
 - A claim doesn't expire. It ends with a report, a release or its holder's removal.
 - A report is final. If its total isn't the box's count, it's accepted and the difference is recorded.
   A mistyped pile is put right when its box is sorted or its bundle recounted, unless it was typed

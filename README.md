@@ -24,10 +24,22 @@ keeps its data in the folder `DATA` (data). With curl and Python, in another she
     api PUT /destinations/ARI '{"name":"Italy","prefixes":["I"],"expected_cards":300}'
     api PUT /destinations/REF '{"name":"France","prefixes":["F"],"exceptions":["DL0FR"],"expected_cards":50}'
     api POST /boxes '{"label":"March sack","cards":1000}'
-    api POST /boxes/1/claim '{"piles":3}'               # DARC, ARI, and REF with all others
+    api POST /boxes/1/claim '{"piles":3}'               # scheme 1: DARC, ARI, and REF with all others
     api GET '/boxes/1/lookup?call=DL0FR'                # pile 3
     api POST /boxes/1/report '{"counts":[700,240,58]}'  # bundle 1 closes, and pile 3 becomes box 2
     api GET /balance                                    # 2 cards are recorded as missing
+
+## If a report is refused
+
+A refused report changes nothing, so it can be sent again.
+
+**409 `scheme_changed`.** Each claim on a box gets a new scheme, numbered from 1, and its piles may
+differ from the last one's. A report gives the `scheme` that the cards were sorted by, and leaving
+it out means 1. If that isn't the box's present scheme, read `GET /boxes/:number/scheme`, check
+your piles against it, and send the counts in its order, with its number.
+
+Back up the data folder before you upgrade, since a build from before scheme numbers refuses it once
+a claim has been released.
 
 ## A mailing day
 
@@ -129,11 +141,11 @@ remove each other, and any later one can remove them.
 | `POST /boxes` | manager | `{label, cards}` queues a sack |
 | `GET /boxes?status=`, `GET /boxes/:number` | member | Oldest first: `waiting` (the default), `claimed`, `sorted`, `held`, `written_off` or `withdrawn` |
 | `POST /boxes/:number/withdraw` | manager | Strikes out a waiting sack, whose cards then leave the balance. Any other box gets 409: `already_withdrawn`, `not_a_sack` if it was made from a pile, or else `not_waiting` |
-| `POST /boxes/:number/claim` | member | `{piles}` takes the box, and gives its scheme |
+| `POST /boxes/:number/claim` | member | `{piles}` takes the box, and gives its scheme: `{scheme, piles}`, where `scheme` is its number |
 | `DELETE /boxes/:number/claim` | holder, manager | Puts the box back in the queue |
-| `GET /boxes/:number/scheme` | member | A claimed box's scheme |
+| `GET /boxes/:number/scheme` | member | A claimed box's scheme, in the same form |
 | `GET /boxes/:number/lookup?call=` | member | A call sign's pile in that scheme |
-| `POST /boxes/:number/report` | holder | `{counts}`, one for each pile, and optionally a `note` on a difference. The reply says which box or bundle the cards go in |
+| `POST /boxes/:number/report` | holder | `{counts}`, one for each pile, and optionally the `scheme` that they follow (by default 1) and a `note` on a difference. Null is refused. The reply says which box or bundle the cards go in. Any scheme but the present one gets 409 `scheme_changed` |
 | `GET /boxes/:number/report` | member | That reply again |
 | `POST /boxes/:number/requeue`, `…/write-off` | manager | Has a held box of unexpected cards sorted again, or gives up on it |
 | `GET /bundles?status=&destination=`, `GET /bundles/:number` | member | Newest first: `open` (the default), `closed` or `mailed`. Each shows when it was `started`, and a mailed one its `shipment` |
@@ -168,6 +180,7 @@ Proved of a claim and its scheme:
   one. So a finished pile is given only its own destination's cards.
 - (1, 2) The labels in the reply lead each call sign to that pile and to no other, for a volunteer
   who looks for an exception, then for the longest prefix, and otherwise takes the last pile.
+- (15) The scheme's number in the reply is the one that a report has to name.
 - (3) The scheme has no more piles than the request says that the table holds.
 - (4) If a destination has a finished pile, so does every one in the box that the manager expects
   more cards for. That any destination gets one, and that sorting comes to an end, are only tested.
@@ -175,8 +188,9 @@ Proved of a claim and its scheme:
   claims. Counting their claims, and the limit of 20, are only tested.
 
 Proved of a report:
-- (6) It's accepted exactly when it comes from the box's holder, and has a count for each pile, with
-  100,000 cards or fewer in all.
+- (6, 15) It's accepted exactly when it comes from the box's holder, names the box's present scheme,
+  and has a count for each pile, with 100,000 cards or fewer in all. One that's refused changes
+  nothing.
 - (2) A finished pile joins bundles of its own destination. A shared one becomes a new box that
   lists that pile's destinations, and is held for a manager if there are none.
 - (5) The saved report accounts for each pile's whole count, and each bundle and new box gains just
@@ -216,6 +230,8 @@ Proved of every change that any route saves:
   for all destinations.
 - (6) Nobody claims a box in another's name. Only its holder changes a claimed box, though a manager
   may put it back. A box has a scheme exactly while it's claimed, and that scheme is never replaced.
+- (15) A new box's scheme number is 1. It goes up by one when a claim is released, and at no other
+  time, so no two of a box's schemes have the same number.
 - (6) Only a claimed box becomes sorted, and then it has a report. A box that's sorted or written
   off never changes again.
 - (2) A bundle keeps its destination, and its `started` is always the time that it was made.
@@ -253,6 +269,7 @@ Only tested:
   compared with a second method, which also takes it that a busier destination never has to finish
   later.
 - That a pile joins the oldest open bundle, and that the report says which bundles it closed.
+- Which refusal a report gets, and that one with no `scheme` means 1.
 - Which refusal a shipment, a return or a mailed bundle's recount gets, and which bundle it names.
 - Which refusal a withdrawal or a withdrawn box gets, the name in its `changed`, and the lists of
   boxes.
@@ -260,7 +277,7 @@ Only tested:
   lowest. Also their grams, their totals, which destinations `/due` shows, and the lists of
   shipments. Bundles, shipments and what's due are compared with a plain model, over drawn sequences
   of requests.
-- That a data folder from before there were shipments, or withdrawals, opens as it was.
+- That a data folder from before there were shipments, withdrawals or scheme numbers opens as it was.
 - That only a held box is written off or requeued.
 - That a new destination gets the defaults, and that null is refused.
 - That the routes use what was sent, such as a new sack's count, a recount's two numbers, the `days`

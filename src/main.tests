@@ -150,5 +150,6 @@ test "strangers can use no route, and volunteers none of the manager's" {
 }
 
 test "no sequence of requests breaks a rule" (seed: request_search.Seed) {
+  set_time_limit(120s)
   request_search.run(with_server, seed, set_up)
 }

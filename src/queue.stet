@@ -1,6 +1,6 @@
 // How boxes enter the queue and move through it.
 import error
-import ./card_box { BoxNumber, CardBox, CardCount, Status }
+import ./card_box { BoxNumber, CardBox, CardCount, SchemeNumber, Status }
 import ./destination { Volume }
 import ./directory { Entry }
 import ./planner { TableSize }
@@ -119,17 +119,37 @@ pub fn release(edit state: State, number: BoxNumber, by: Stamp, is_manager: Bool
   box = find_with_status(state, number, :claimed)
   if not is_manager { check_holder(box, by) }
   state.schemes.remove(number)
-  set_status(edit state, number, :waiting, by)
+  state.boxes.put(number, CardBox {
+    ..box,
+    status: :waiting,
+    changed: by,
+    scheme_number: box.scheme_number + 1,
+  })
 }
 
-// Marks a box as sorted, and returns the scheme that it was sorted by. The caller has to put its
-// cards somewhere.
-pub fn finish(edit state: State, number: BoxNumber, by: Stamp) -> Scheme {
-  scheme = scheme_of(state, number)
-  check_holder(find(state, number), by)
+// Returns the scheme that a box's holder sorted it by, which has to be its present one.
+pub fn scheme_to_report(
+  state: State,
+  number: BoxNumber,
+  sorted_by: SchemeNumber,
+  by: Stamp,
+) -> Scheme {
+  box = find_with_status(state, number, :claimed)
+  check_holder(box, by)
+  if sorted_by != box.scheme_number {
+    fail error.conflict(
+      "The box's scheme is now number {box.scheme_number}. Check your piles against the new scheme.",
+      code: "scheme_changed",
+    )
+  }
+
+  scheme_of(state, number)
+}
+
+// Marks a claimed box as sorted. The caller has to put its cards somewhere.
+pub fn finish(edit state: State, number: BoxNumber, by: Stamp) {
   state.schemes.remove(number)
   set_status(edit state, number, :sorted, by)
-  scheme
 }
 
 fn check_holder(box: CardBox, by: Stamp) {

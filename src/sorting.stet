@@ -46,7 +46,7 @@ pub fn report(
   }
 
   expected = queue.find(state, number).cards
-  scheme = queue.finish(edit state, number, by)
+  scheme = queue.scheme_to_report(state, number, sorted_by, by)
   if counts.size != scheme.piles.size {
     fail error.bad_request(
       "Give a count for each of the {scheme.piles.size} piles.",
@@ -59,6 +59,8 @@ pub fn report(
     CardCount.of(counts.sum(count => Int(count))),
     "must add up to 100,000 or less",
   )
+
+  queue.finish(edit state, number, by)
   ledger.record(edit state, Difference { of: :box(number), expected, counted, note, by })
 
   spec emptied = state

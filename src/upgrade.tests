@@ -55,3 +55,17 @@ test "older boxes keep their statuses, and an older sack can be withdrawn" with 
     expect club.receive(nina, 5) == 7
   })
 }
+
+test "an older box's present scheme, or else its next, is number 1" with scenarios {
+  scenarios.run(main.main, autostart: false, settings: settings, () => {
+    for (name, bytes) in files_before_withdrawals { scenarios.write_file("old/{name}", bytes) }
+    scenarios.start([])
+    nina = club.log_in("nina")
+    expect nina.get("/boxes/5/scheme").int_at("scheme") == 1
+    expect nina.delete("/boxes/5/claim").status() == 204
+    expect club.claim_box(nina, 5, piles: 2).int_at("scheme") == 2
+
+    expect club.claim_box(nina, 6, piles: 2).int_at("scheme") == 1
+    expect club.report(nina, 6, [300, 0]).status() == 201
+  })
+}

@@ -3,14 +3,14 @@ import json { Json }
 import server/http { Request, Response, SignedIn }
 import server/verbs { Verbs }
 import ../call_sign { CallSign }
-import ../card_box { BoxNumber }
+import ../card_box { BoxNumber, SchemeNumber }
 import ../directory
 import ../labels { Label }
 import ../planner { TableSize }
 import ../queue
 import ../scheme { Scheme }
 import ../stamp { Stamp }
-import ../state { database, manager_role }
+import ../state { State, database, manager_role }
 
 pub fn add_routes(edit router: http.Router<Text>) {
   router.write("POST /boxes/:number/claim", claim_box)
@@ -30,9 +30,15 @@ data PileReply is Json {
 
 spec fn PileReply.label(self) -> Label { Label { prefixes: @prefixes, exceptions: @exceptions } }
 
-data SchemeReply is Json { piles: List<PileReply> }
+data SchemeReply is Json { scheme: SchemeNumber, piles: List<PileReply> }
 
-fn SchemeReply.of(scheme: Scheme) -> SchemeReply {
+fn SchemeReply.of_box(state: State, number: BoxNumber) -> SchemeReply {
+  claim if succeeds { state.boxes.row(number)?.scheme_number == result.scheme }
+
+  SchemeReply.of(queue.find(state, number).scheme_number, queue.scheme_of(state, number))
+}
+
+fn SchemeReply.of(number: SchemeNumber, scheme: Scheme) -> SchemeReply {
   claim result.piles.size == scheme.piles.size
   claim every at, sent in result.piles {
     sent.pile == at + 1
@@ -64,7 +70,7 @@ fn SchemeReply.of(scheme: Scheme) -> SchemeReply {
     takes_all_others: at == scheme.piles.size - 1,
   })
 
-  SchemeReply { piles }
+  SchemeReply { scheme: number, piles }
 }
 
 data Claim is Json { piles: TableSize }
@@ -74,7 +80,7 @@ fn claim_box(caller: SignedIn<Text>, request: Request, number: BoxNumber, body: 
 
   database.write(request, caller, (state, tx) => {
     queue.claim_box(edit state, number, body.piles, Stamp.of(tx))
-    http.json_of(201, SchemeReply.of(queue.scheme_of(state, number)))
+    http.json_of(201, SchemeReply.of_box(state, number))
   })
 }
 
@@ -86,7 +92,7 @@ fn release(caller: SignedIn<Text>, request: Request, number: BoxNumber) -> Respo
 }
 
 fn show_scheme(_: SignedIn<Text>, request: Request, number: BoxNumber) -> SchemeReply {
-  database.read(request, state => SchemeReply.of(queue.scheme_of(state, number)))
+  database.read(request, state => SchemeReply.of_box(state, number))
 }
 
 data Lookup is http.Query { call: CallSign }

@@ -151,3 +151,25 @@ test "however its claims ended, a box takes only the counts of its present schem
     expect [1, 2].map(number => bundle_summary(maja, number)).sorted() == ["ARI 400", "DARC 600"]
   })
 }
+
+test "a report that races with a release and a new claim is only booked by its own scheme" {
+  with_club((People { maja, ana, .. }) => {
+    expect club.claim_box(ana, 1, piles: 3).status() == 201
+    club.save_destination(maja, "ARI", ["I"], 1_000)
+    (reported, _, _) = simulate(
+      only: [],
+      () => tasks.all(
+        () => club.report(ana, 1, [600, 400, 0]),
+        () => maja.delete("/boxes/1/claim"),
+        () => club.claim_box(ana, 1, piles: 3),
+      ),
+    )
+
+    if reported.status() == 201 {
+      expect bundle_summary(ana, 1) == "DARC 600"
+    } else {
+      expect refusal(reported) is "409 not_claimed" | "409 scheme_changed"
+      expect ana.get("/bundles/1").status() == 404
+    }
+  })
+}
