@@ -1,5 +1,6 @@
 import tasks
 import server/scenarios { Reply, TestClient }
+import ../ledger { Balance }
 import ../records { ToBox, ToBundle }
 import ./club { People, refusal, with_club }
 
@@ -66,7 +67,7 @@ fn bundle_summary(member: TestClient, number: Int) -> Text {
   "{bundle.text_at("destination")} {bundle.int_at("cards")}"
 }
 
-test "counts that are misplaced are refused, and the right ones are then booked" {
+test "counts that are misplaced or mistyped are refused, and the right ones are then booked" {
   club.with_server(() => {
     maja = club.log_in("maja")
     ana = club.add_volunteer(maja, "ana")
@@ -106,6 +107,47 @@ test "counts that are misplaced are refused, and the right ones are then booked"
 
     expect send(ana, 1, `{"counts":[400,600,0],"scheme":2}`).status() == 201
     expect bundle_summary(ana, 1) == "ARI 400" and bundle_summary(ana, 2) == "DARC 600"
+
+    // A small sack may be 20 cards out.
+    expect club.claim_box(ana, club.receive(maja, 100), piles: 3).int_at("scheme") == 1
+    before = (ana.get("/boxes/2").body, ana.get("/bundles").body, ana.get("/balance").body)
+    for cards in [10_000, 0, 121, 79] {
+      reply = club.report(ana, 2, [cards, 0, 0])
+      expect reply.status() == 409 and reply.text_at("error") == "far_from_count"
+      expect reply.text_at("message").contains("add up to {cards} cards, but the box has 100.")
+    }
+
+    for body in [`{"counts":[10000,0]}`, `{"counts":[10000,0],"confirm":true}`] {
+      expect refusal(send(ana, 2, body)) == "400 wrong_piles"
+    }
+
+    expect (ana.get("/boxes/2").body, ana.get("/bundles").body, ana.get("/balance").body) == before
+    expect club.report(ana, 2, [120, 0, 0]).status() == 201
+    expect bundle_summary(ana, 1) == "ARI 520"
+    differences = ana.get("/differences")
+    expect differences.int_at("items.size") == 1
+    expect differences.int_at("items.0.expected") == 100
+      and differences.int_at("items.0.counted") == 120
+
+    // A large one may be a tenth out, and either may be further if that's confirmed.
+    for _ in 0..2 {
+      expect club.claim_box(ana, club.receive(maja, 1_000), piles: 3).status() == 201
+    }
+
+    for german in [399, 601] {
+      expect refusal(club.report(ana, 3, [500, german, 0])) == "409 far_from_count"
+    }
+
+    expect club.report(ana, 3, [500, 400, 0]).status() == 201
+    expect refusal(send(ana, 4, `{"counts":[0,0,0],"confirm":false}`)) == "409 far_from_count"
+    expect send(ana, 4, `{"counts":[0,0,0],"confirm":true}`).status() == 201
+    expect json.decode<Balance>(ana.get("/balance").body) == Balance {
+      received: 3_100,
+      extra: 20,
+      missing: 1_100,
+      in_open_bundles: 686,
+      in_closed_bundles: 1_334,
+    }
   })
 }
 
