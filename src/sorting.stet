@@ -16,6 +16,7 @@ pub fn report(
   number: BoxNumber,
   sorted_by: SchemeNumber,
   counts: [CardCount],
+  is_confirmed: Bool,
   note: Note,
   by: Stamp,
 ) {
@@ -23,15 +24,23 @@ pub fn report(
   claim outgoing.only_filled(old state, state, by.at)
 
   // It's accepted just if it's from the box's holder, is for the box's present scheme, and has a
-  // believable count for each pile.
+  // believable count for each pile. A total that's far from the box's count has to be confirmed.
   claim succeeds
     == ((old state).boxes.row(number) is some(box)
       and box.status is :claimed
       and box.changed.member_id == by.member_id
       and box.scheme_number == sorted_by
       and (old state).schemes.row(number)?.piles.size == counts.size
-      and counts.sum(count => Int(count)) <= 100_000)
+      and counts.sum(count => Int(count)) <= 100_000
+      and (is_confirmed or is_near(counts.sum(count => Int(count)), box.cards)))
   claim if fails { identical(state, old state) }
+
+  // A slip can't move the club's books by more than 20 cards or a tenth of the box.
+  claim if succeeds and not is_confirmed {
+    (old state).boxes.row(number) is some(box)
+      and state.differences.sum_change(old state.differences, Difference.extra_cards) is some(extra)
+      and extra.abs() <= max(20, box.cards / 10)
+  }
 
   claim if succeeds { records_difference(number, counts, old state, state) }
 
@@ -80,6 +89,11 @@ pub fn report(
   }
 
   state.reports.insert(number, moves)
+}
+
+// Whether a total is within 20 cards of a box's count, or within a tenth of it.
+spec fn is_near(total: Int, cards: Int) -> Bool {
+  cards - 20 <= total <= cards + 20 or 9 * cards <= 10 * total <= 11 * cards
 }
 
 // Whether the counts balance, apart from the cards that are still on the volunteer's table.

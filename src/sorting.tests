@@ -39,7 +39,7 @@ fn sort_box(
   }
 
   counts = piles.map(pile => CardCount(pile.sum(batch => batch.cards)))
-  report(edit state, number, 1, counts, "", ana())
+  report(edit state, number, 1, counts, is_confirmed: false, "", ana())
   for move in state.reports.get(number) else panic("it was just saved") {
     if move is :box(to) { in_box[to.number] = piles[to.pile - 1] }
   }

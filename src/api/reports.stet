@@ -22,15 +22,31 @@ fn ReportReply.of(state: State, number: BoxNumber) -> ReportReply {
   ReportReply { moves: error.found(state.reports.get(number)) }
 }
 
-data Report is Json { scheme: SchemeNumber = 1, counts: List<CardCount>, note: Note = "" }
+data Report is Json {
+  scheme: SchemeNumber = 1,
+  counts: List<CardCount>,
+  confirm: Bool = false,
+  note: Note = "",
+}
 
 fn report(caller: SignedIn<Text>, request: Request, number: BoxNumber, body: Report) -> Response {
-  claim before sorting.report(_, box, scheme, counts, _, _) {
-    box == number and scheme == body.scheme and counts == body.counts
+  claim before sorting.report(_, box, scheme, counts, is_confirmed, _, _) {
+    box == number
+      and scheme == body.scheme
+      and counts == body.counts
+      and is_confirmed == body.confirm
   }
 
   database.write(request, caller, (state, tx) => {
-    sorting.report(edit state, number, body.scheme, body.counts, body.note, Stamp.of(tx))
+    sorting.report(
+      edit state,
+      number,
+      body.scheme,
+      body.counts,
+      body.confirm,
+      body.note,
+      Stamp.of(tx),
+    )
     http.json_of(201, ReportReply.of(state, number))
   })
 }

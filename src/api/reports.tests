@@ -86,6 +86,7 @@ test "counts that are misplaced or mistyped are refused, and the right ones are 
       `{"counts":[600,400,0]}`,
       `{"counts":[600,400,0],"scheme":1}`,
       `{"counts":[600,400,0],"scheme":3}`,
+      `{"counts":[600,400,0],"scheme":1,"confirm":true}`,
       `{"counts":[600,400]}`,
     ] {
       reply = send(ana, 1, body)
@@ -101,7 +102,16 @@ test "counts that are misplaced or mistyped are refused, and the right ones are 
     // She reports by the new scheme, after a restart.
     scenarios.start([])
     expect ana.get("/boxes/1/scheme").body == second.body
-    for field in [`"scheme":0`, `"scheme":null`, `"scheme":"two"`, `"scheme":"2"`, `"scheme":1.5`] {
+    for field in [
+      `"scheme":0`,
+      `"scheme":null`,
+      `"scheme":"two"`,
+      `"scheme":"2"`,
+      `"scheme":1.5`,
+      `"scheme":2,"confirm":null`,
+      `"scheme":2,"confirm":"yes"`,
+      `"scheme":2,"confirm":1`,
+    ] {
       expect send(ana, 1, "\{\"counts\":[400,600,0],{field}}").status() == 400
     }
 
@@ -213,5 +223,21 @@ test "a report that races with a release and a new claim is only booked by its o
       expect refusal(reported) is "409 not_claimed" | "409 scheme_changed"
       expect ana.get("/bundles/1").status() == 404
     }
+  })
+}
+
+test "a confirmation overrides no other check" {
+  with_club((People { ana, bor, .. }) => {
+    slip = `{"counts":[10000,0],"confirm":true}`
+    expect refusal(send(ana, 1, slip)) == "409 not_claimed"
+    expect club.claim_box(ana, 1, piles: 2).status() == 201
+    expect refusal(send(bor, 1, slip)) == "403 not_yours"
+    expect send(ana, 1, `{"counts":[100000,1],"confirm":true}`).text_at("field") == "counts"
+
+    // The refusal doesn't use up a key, so the confirmed report can be sent under the same one.
+    with_key = ana.with_header("idempotency-key", "once")
+    expect refusal(club.report(with_key, 1, [10_000, 0])) == "409 far_from_count"
+    expect send(with_key, 1, slip).status() == 201
+    expect ana.get("/balance").int_at("extra") == 9_000
   })
 }
