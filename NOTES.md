@@ -28,7 +28,8 @@
     still adds up.
 14. A withdrawn sack stays on record for good, with who withdrew it and when, and never changes
     again.
-15. A report is accepted only for the scheme that it names. A refused one changes nothing.
+15. A report is accepted only for the scheme that it names and, if it's far from the box's count,
+    only when confirmed. A refused one changes nothing.
 
 ## Other rules
 - An exception is one whole call sign. Call signs and prefixes are 1 to 32 letters, digits and
@@ -49,11 +50,12 @@
   it's another member's. In a data folder from before schemes had numbers, a box's present scheme,
   or else its next, is number 1.
 - A report with a malformed field gets 400 first. Then come the checks on the box, its holder, the
-  scheme's number and the counts, in that order.
+  scheme's number, the counts and how far they are from the box's count, in that order. `confirm`
+  overrides only the last. A recount needs no confirming.
 - A claim doesn't expire. It ends with a report, a release or its holder's removal.
-- A report is final. If its total isn't the box's count, it's accepted and the difference is recorded.
-  A mistyped pile is put right when its box is sorted or its bundle recounted, unless it was typed
-  as 0. Those cards can only come back as a new sack, and are then received twice.
+- A report that's accepted is final, and any difference from the box's count is recorded. A mistyped
+  pile is put right when its box is sorted or its bundle recounted, unless it was typed as 0. Those
+  cards can only come back as a new sack, and are then received twice.
 - A manager can withdraw a sack while it's waiting, even if it was claimed and released before. It
   keeps its number, label and count, but its cards count as never received, and no difference is
   recorded.

@@ -38,6 +38,10 @@ differ from the last one's. A report gives the `scheme` that the cards were sort
 it out means 1. If that isn't the box's present scheme, read `GET /boxes/:number/scheme`, check
 your piles against it, and send the counts in its order, with its number.
 
+**409 `far_from_count`.** The piles' total differs from the box's count by more than 20 cards, and
+also by more than a tenth of that count. Look for a typing slip. If the counts are right, send them
+again with `"confirm": true`, and the difference is recorded for good.
+
 Back up the data folder before you upgrade, since a build from before scheme numbers refuses it once
 a claim has been released.
 
@@ -95,7 +99,8 @@ A withdrawal is final. If you withdraw the wrong sack, enter it again.
 Only a sack that's waiting can be withdrawn. If it's claimed, check with whoever has it, and put it
 back with `DELETE /boxes/:number/claim` first. Once it's reported, its count and any difference stay
 on record, even if every pile was 0. A box made from a pile can't be withdrawn either, and a wrong
-count there is recorded as a difference when it's sorted.
+count there is recorded as a difference when it's sorted. If it's far out, that report has to be
+confirmed.
 
 Back up the data folder before you upgrade, since a build from before withdrawals refuses it once a
 sack has been withdrawn.
@@ -145,7 +150,7 @@ remove each other, and any later one can remove them.
 | `DELETE /boxes/:number/claim` | holder, manager | Puts the box back in the queue |
 | `GET /boxes/:number/scheme` | member | A claimed box's scheme, in the same form |
 | `GET /boxes/:number/lookup?call=` | member | A call sign's pile in that scheme |
-| `POST /boxes/:number/report` | holder | `{counts}`, one for each pile, and optionally the `scheme` that they follow (by default 1) and a `note` on a difference. Null is refused. The reply says which box or bundle the cards go in. Any scheme but the present one gets 409 `scheme_changed` |
+| `POST /boxes/:number/report` | holder | `{counts}`, one for each pile, and optionally the `scheme` that they follow (by default 1), `confirm` and a `note` on a difference. Null is refused. The reply says which box or bundle the cards go in. Any scheme but the present one gets 409 `scheme_changed`, and a total that's far from the box's count gets 409 `far_from_count` unless `confirm` is true |
 | `GET /boxes/:number/report` | member | That reply again |
 | `POST /boxes/:number/requeue`, `…/write-off` | manager | Has a held box of unexpected cards sorted again, or gives up on it |
 | `GET /bundles?status=&destination=`, `GET /bundles/:number` | member | Newest first: `open` (the default), `closed` or `mailed`. Each shows when it was `started`, and a mailed one its `shipment` |
@@ -189,8 +194,9 @@ Proved of a claim and its scheme:
 
 Proved of a report:
 - (6, 15) It's accepted exactly when it comes from the box's holder, names the box's present scheme,
-  and has a count for each pile, with 100,000 cards or fewer in all. One that's refused changes
-  nothing.
+  has a count for each pile, with 100,000 cards or fewer in all, and either is confirmed or is within
+  20 cards or a tenth of the box's count. One that's refused changes nothing.
+- (15) Unless it's confirmed, it records no more cards than that as extra or missing.
 - (2) A finished pile joins bundles of its own destination. A shared one becomes a new box that
   lists that pile's destinations, and is held for a manager if there are none.
 - (5) The saved report accounts for each pile's whole count, and each bundle and new box gains just
@@ -269,7 +275,7 @@ Only tested:
   compared with a second method, which also takes it that a busier destination never has to finish
   later.
 - That a pile joins the oldest open bundle, and that the report says which bundles it closed.
-- Which refusal a report gets, and that one with no `scheme` means 1.
+- Which refusal a report gets, and the defaults for its `scheme` and `confirm`.
 - Which refusal a shipment, a return or a mailed bundle's recount gets, and which bundle it names.
 - Which refusal a withdrawal or a withdrawn box gets, the name in its `changed`, and the lists of
   boxes.

@@ -55,7 +55,8 @@ test "on tables of any size, each card of a sack ends where it belongs" {
     club.save_destination(maja, "HRS", ["9A"], 270)
 
     var in_box = Map<Int, List<Text>>(), ended = Map<Text, Text>()
-    in_box[1] = homes.keys()
+    expect maja.post("/boxes/1/withdraw", "").status() == 200
+    in_box[club.receive(maja, homes.size)] = homes.keys()
     while ana.get("/boxes").int_at("items.size") > 0 {
       number = ana.get("/boxes").int_at("items.0.number")
       piles = lay_piles(ana, number, in_box[number], 2 + rng.below(3))

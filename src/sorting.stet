@@ -69,6 +69,13 @@ pub fn report(
     "must add up to 100,000 or less",
   )
 
+  if is_far(counted, expected) and not is_confirmed {
+    fail error.conflict(
+      "The piles add up to {counted} cards, but the box has {expected}. Check them, or confirm the report.",
+      code: "far_from_count",
+    )
+  }
+
   queue.finish(edit state, number, by)
   ledger.record(edit state, Difference { of: :box(number), expected, counted, note, by })
 
@@ -89,6 +96,12 @@ pub fn report(
   }
 
   state.reports.insert(number, moves)
+}
+
+// Whether a total is so far from the box's count that it may be a typing slip.
+fn is_far(counted: CardCount, expected: CardCount) -> Bool {
+  gap = (counted - expected).abs()
+  gap > 20 and gap * 10 > expected
 }
 
 // Whether a total is within 20 cards of a box's count, or within a tenth of it.
@@ -174,6 +187,10 @@ fn put_away(edit state: State, pile: CountedPile, by: Stamp) -> List<Move> {
   claim bundles_follow(result, old state, state)
   claim boxes_follow(result, old state, state)
   claim keeps_boxes(old state, state)
+  claim every number: Int {
+    result.sum(move => move.cards_from_pile(number))
+      == if number == pile.number { pile.cards } else { 0 }
+  }
 
   match pile.contents {
     :finished(destination) => {

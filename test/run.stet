@@ -54,10 +54,11 @@ fn claim_sack(api: web.Client, table_size: Int) -> (Int, Int) {
   (number, scheme.at("piles").items().count())
 }
 
+// The largest report has twice the cards of the largest sack, so it has to be confirmed.
 fn report(api: web.Client, number: Int, counts: List<Int>) {
   began = Clock.monotonic()
-  reply =
-    api.post_json<json.Tree>("/boxes/{number}/report", json.object().put("counts", counts).finish())
+  body = json.object().put("counts", counts).put("confirm", true).finish()
+  reply = api.post_json<json.Tree>("/boxes/{number}/report", body)
   Console.print("a report of {counts.size} piles took {Clock.monotonic() - began}")
   if reply.at("moves").items().count() != 10_000 {
     panic("100,000 cards should fill 10,000 bundles")

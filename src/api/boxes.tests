@@ -135,7 +135,9 @@ test "a claimed sack is withdrawn only once it's released" {
 
 test "a sorted sack isn't withdrawn, even if it was reported as empty" {
   with_club((People { maja, ana, .. }) => {
-    _ = club.sort(ana, 1, [each(0, 1_000), 0])
+    expect club.claim_box(ana, 1, piles: 2).status() == 201
+    body = json.object().put("counts", [each(0, 1_000), 0]).put("confirm", true)
+    expect ana.post("/boxes/1/report", body.finish()).status() == 201
     before = (ana.get("/boxes/1").body, balance(ana))
     expect refusal(withdraw_box(maja, 1)) == "409 not_waiting"
     expect (ana.get("/boxes/1").body, balance(ana)) == before
