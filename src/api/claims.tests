@@ -89,3 +89,23 @@ test "a scheme has labels, and says where any one card goes" {
     }
   })
 }
+
+test "destinations that expect nothing don't crowd out busy ones, whatever the unit" {
+  club.with_server(() => {
+    maja = club.log_in("maja")
+    idle = List.filled_by(150, at => "Z{at + 1}").sorted()
+    for code in idle { club.save_destination(maja, code, [code], 0) }
+    for unit in [10, 1, 100_000_000] {
+      club.save_destination(maja, "DARC", ["DL"], 6 * unit)
+      club.save_destination(maja, "ARI", ["I"], 3 * unit)
+      club.save_destination(maja, "REF", ["F"], unit)
+
+      four = club.claim_box(maja, club.receive(maja, 1_000), piles: 4)
+      expect club.piles_in(four) == [["DARC"], ["ARI"], ["REF"], idle]
+      expect four.json_at("piles.2.is_finished") == "true"
+      three = club.claim_box(maja, club.receive(maja, 1_000), piles: 3)
+      expect club.piles_in(three) == [["DARC"], ["ARI"], ["REF"] + idle]
+      expect three.json_at("piles.1.is_finished") == "true"
+    }
+  })
+}
