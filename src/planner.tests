@@ -12,7 +12,7 @@ fn handling_by_plan(volumes: [Int], table_size: TableSize) -> Int {
 
 // Tries every way of laying the destinations on the table. The last pile also takes unexpected
 // cards, so it always has to be sorted again.
-fn least_possible(volumes: [Int], table_size: Int, edit known: Map<List<Int>, Int>) -> Int {
+pub fn least_possible(volumes: [Int], table_size: Int, edit known: Map<List<Int>, Int>) -> Int {
   if volumes.is_empty() { return 0 }
   if known.get(volumes) is some(least) { return least }
   var best = Int.max_value()

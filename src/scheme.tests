@@ -28,3 +28,71 @@ test "destinations with no expected cards are still separated" {
 }
 
 expect scheme_for([], 5).piles == [:mixed([])]
+
+fn with_codes(volumes: [Int]) -> Map<Text, Volume> {
+  Map.of_pairs(List.filled_by(volumes.size, at => ("D{at}", Volume(volumes[at]))))
+}
+
+// What it costs to pick up a destination's cards once. No sorting picks up 200 destinations 100,000
+// times in all, so one expected card outweighs all the handling of those at 0.
+fn cost(volume: Int) -> Int {
+  if volume == 0 { 1 } else { volume * 100_000 }
+}
+
+// Sorts a box to the end, with a new scheme for each mixed pile.
+fn cost_by_schemes(expected: Map<Text, Volume>, table_size: TableSize) -> Int {
+  var total = expected.values().sum(volume => cost(volume))
+  for pile in Scheme([], expected, table_size).piles {
+    if pile is :mixed(codes) and not codes.is_empty() {
+      expect codes.size < expected.size
+      total += cost_by_schemes(Map.of(codes, code => (code, expected[code])), table_size)
+    }
+  }
+
+  total
+}
+
+test "no way of sorting handles fewer expected cards, or as few and those at 0 less often" {
+  busy: List<Int> = each([], [1], [1, 1], [2, 1], [1, 1, 1], [1, 2, 1])
+  volumes = busy + List.filled(each(0..=4), 0)
+  table_size: TableSize = each(2, 3)
+  var known = Map<List<Int>, Int>()
+  expect cost_by_schemes(with_codes(volumes), table_size)
+    == planner.least_possible(volumes.map(cost), table_size, edit known)
+}
+
+type ClubVolume = Int where 0 <= it <= 1_000
+type ClubVolumes = List<ClubVolume> where it.size <= 50
+type IdleCount = Int where 0 <= it <= 150
+type ClubTable = Int where 2 <= it <= 24
+
+fn with_idle(volumes: [ClubVolume], idle: IdleCount) -> List<Int> {
+  volumes.map(volume => Int(volume)) + List.filled(idle, 0)
+}
+
+test "nor does any at a club's sizes" (drawn: ClubVolumes, idle: IdleCount, table_size: ClubTable) {
+  volumes = with_idle(drawn, idle)
+  expect cost_by_schemes(with_codes(volumes), table_size)
+    == planner.least_working_back(volumes.map(cost), table_size)
+}
+
+type Factor = Int where 2 <= it <= 1_000_000
+
+test "multiplying every volume by the same number changes no pile" (
+  drawn: ClubVolumes,
+  idle: IdleCount,
+  factor: Factor,
+  table_size: ClubTable,
+) {
+  volumes = with_idle(drawn, idle)
+  expect Scheme([], with_codes(volumes.map(volume => volume * factor)), table_size)
+    == Scheme([], with_codes(volumes), table_size)
+}
+
+test "if every volume is 0, the piles are those for equal volumes" (
+  count: IdleCount,
+  table_size: ClubTable,
+) {
+  expect Scheme([], with_codes(List.filled(count, 0)), table_size)
+    == Scheme([], with_codes(List.filled(count, 1)), table_size)
+}
