@@ -30,6 +30,7 @@
     again.
 15. A report is accepted only for the scheme that it names and, if it's far from the box's count,
     only when confirmed. A refused one changes nothing.
+16. Multiplying every expected volume by the same number above 0 never changes a scheme's piles.
 
 ## Other rules
 - An exception is one whole call sign. Call signs and prefixes are 1 to 32 letters, digits and
@@ -39,7 +40,8 @@
 - A prefix or an exception belongs to one destination. To move it, take it from the old one first.
 - A destination is never deleted. To retire it, save it with `"prefixes": []` and `"exceptions": []`,
   and it gets no pile in new schemes.
-- Expected volumes only matter in proportion to each other. 0 is planned as 1, and ties go by code.
+- A scheme has the least handling of the destinations whose volume is above 0. Among those that tie
+  on that, it has the least handling of the ones at 0, counted as equal. Equal volumes go by code.
 - A table holds 2 to 1,000 piles. A scheme assumes that later volunteers' tables are the same size.
 - If no destination stands out, a first pass may have only shared piles, since that's less work.
 - Every table, however small, keeps its last pile for unknown call signs and cards that were put in

@@ -273,7 +273,8 @@ Only tested:
   same size, and each keeps a pile that takes unexpected cards. For up to eight destinations, the
   plan is compared with trying every layout. For 80 to 200 destinations and 6 to 24 piles, it's
   compared with a second method, which also takes it that a busier destination never has to finish
-  later.
+  later. Both comparisons include destinations at 0, which only break ties.
+- (16) That multiplying every volume by the same number above 0 changes no pile.
 - That a pile joins the oldest open bundle, and that the report says which bundles it closed.
 - Which refusal a report gets, and the defaults for its `scheme` and `confirm`.
 - Which refusal a shipment, a return or a mailed bundle's recount gets, and which bundle it names.

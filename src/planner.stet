@@ -18,10 +18,9 @@ pub data Plan {
   places: List<Size>,  // each destination's pile
 }
 
-// `volumes` has each destination's expected cards, busiest first. None may be 0, or it would cost
-// nothing to put that one off forever.
+// `volumes` has each destination's expected cards, busiest first.
 pub fn plan(volumes: [Int], table_size: TableSize) -> Plan {
-  require volumes.all(volume => volume > 0)
+  require volumes.all(volume => volume >= 0)
   claim result.finished < result.pile_count <= table_size
   claim result.finished <= result.places.size and result.places.size == volumes.size
   claim every at, pile in result.places {
@@ -35,13 +34,29 @@ pub fn plan(volumes: [Int], table_size: TableSize) -> Plan {
   Plan { pile_count, finished, places: List.filled_by(finished, at => at) + shared_piles }
 }
 
-// `handling` counts the cards that are picked up in this pass and all later ones.
-data Pass { finished: Size, handling: Int }
+// What is picked up: the expected cards, and one for each idle destination, whose volume is 0. The
+// idle ones only break ties, but they have to count, or it would cost nothing to put them off
+// forever.
+data Handling { cards: Int = 0, idle: Int = 0 }
+Handling is Ordered
+
+fn Handling.of(volumes: [Int]) -> Handling {
+  Handling { cards: volumes.sum(), idle: volumes.count(volume => volume == 0) }
+}
+
+fn Handling.plus(self, other: Handling) -> Handling {
+  Handling { cards: @cards + other.cards, idle: @idle + other.idle }
+}
+
+// `handling` is that of this pass and all later ones.
+data Pass { finished: Size, handling: Handling }
 
 type Costs {
   table_size: TableSize,
-  cards_left: List<Int>,      // by how many destinations are done
-  handling: List<List<Int>>,  // by that, and then by the number of boxes, if one pass isn't enough
+  cards_left: List<Handling>,  // by how many destinations are done
+
+  // By that, and then by the number of boxes, if one pass isn't enough.
+  handling: List<List<Handling>>,
 }
 
 fn Costs.new(volumes: [Int], table_size: TableSize) -> Costs {
@@ -49,8 +64,8 @@ fn Costs.new(volumes: [Int], table_size: TableSize) -> Costs {
 
   var costs = Costs {
     table_size,
-    cards_left: List.filled_by(volumes.size + 1, done => volumes[done..].sum()),
-    handling: List.filled_by(volumes.size, done => List.filled(volumes.size - done, 0)),
+    cards_left: List.filled_by(volumes.size + 1, done => Handling.of(volumes[done..])),
+    handling: List.filled_by(volumes.size, done => List.filled(volumes.size - done, Handling {})),
   }
 
   for done in reverse 0..volumes.size {
@@ -67,7 +82,7 @@ fn Costs.destinations_left(self, done: Int) -> Int { @cards_left.size - 1 - done
 // The most destinations that one pass over these boxes can finish.
 fn Costs.room(self, boxes: Int) -> Int { boxes * (@table_size - 1) }
 
-fn Costs.least_handling(self, done: Int, boxes: Int) -> Int {
+fn Costs.least_handling(self, done: Int, boxes: Int) -> Handling {
   if @destinations_left(done) <= @room(boxes) { @cards_left[done] } else { @handling[done][boxes] }
 }
 
@@ -78,14 +93,14 @@ fn Costs.best_pass(self, done: Size, boxes: Size) -> Pass {
   (left, room) = (@destinations_left(done), @room(boxes))
   if left <= room { return Pass { finished: left, handling: @cards_left[done] } }
 
-  var best = Pass { finished: 0, handling: Int.max_value() }
+  var best = 0, least = Handling { cards: Int.max_value() }
   for finished in 0..=room {
     mixed = boxes * @table_size - finished
-    handling = @cards_left[done] + @least_handling(done + finished, mixed)
-    if handling <= best.handling { best = Pass { finished, handling } }
+    later = @least_handling(done + finished, mixed)
+    if later <= least { (best, least) = (finished, later) }
   }
 
-  best
+  Pass { finished: best, handling: @cards_left[done].plus(least) }
 }
 
 // Plays out the passes after the first. For each destination that finishes in those, returns the

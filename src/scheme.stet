@@ -57,7 +57,7 @@ pub fn Scheme.new(
   }
 
   ranked = busiest_first(expected)
-  plan = planner.plan(ranked.map(code => max(expected[code], 1)), table_size)
+  plan = planner.plan(ranked.map(code => Int(expected[code])), table_size)
   piles = List.filled_by(plan.pile_count, at => lay_pile(plan, ranked, at))
   prove every at, code in ranked { piles[plan.places[at]].has(code) }
   prove every at in 0..plan.finished { piles[at] == :finished(ranked[at]) }

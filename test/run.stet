@@ -29,12 +29,12 @@ fn start() -> exec.Child {
 fn longest_sign(number: Int) -> Text { "S{number.zero_pad(31)}" }
 
 // Its bundles are the smallest possible, with ten cards each.
-fn save_destination(api: web.Client, number: Int, prefix_count: Int) {
+fn save_destination(api: web.Client, number: Int, prefix_count: Int, volume: Int) {
   body = json.object()
     .put("name", "Bureau {number}")
     .put("prefixes", List.filled_by(prefix_count, i => longest_sign(number * prefix_count + i)))
     .put("exceptions", List<Text>())
-    .put("expected_cards", 1_000_000_000 / (number + 1))
+    .put("expected_cards", volume)
     .put("mailing_grams", 100)
     .put("card_milligrams", 10_000)
     .finish()
@@ -90,7 +90,7 @@ fn keep_most_exceptions(api: web.Client) {
 }
 
 fn sort_largest_sacks(api: web.Client) {
-  save_destination(api, 0, entry_count)
+  save_destination(api, 0, entry_count, 1_000_000_000)
   report(api, claim_sack(api, 2).0, [100_000, 0])
   empty_bundles(api)
   if not read_all(api, "due").is_empty() { panic("empty bundles shouldn't be due") }
@@ -98,7 +98,7 @@ fn sort_largest_sacks(api: web.Client) {
   report(api, claim_sack(api, 2).0, [100_000, 0])
 
   for number in 0..destination_count {
-    save_destination(api, number, entry_count / destination_count)
+    save_destination(api, number, entry_count / destination_count, 1_000_000_000 / (number + 1))
   }
 
   for table_size in [2, 3, 12] {
@@ -184,6 +184,20 @@ fn withdraw_largest_sacks(api: web.Client) {
   })
 }
 
+// Leaves two destinations with the largest volume, and the rest with none.
+fn plan_for_most_idle(api: web.Client) {
+  for number in 0..destination_count {
+    volume = if number < 2 { 1_000_000_000 } else { 0 }
+    save_destination(api, number, entry_count / destination_count, volume)
+  }
+
+  for table_size in [2, 3] {
+    (number, _) = claim_sack(api, table_size)
+    first = api.get_json<json.Tree>("/boxes/{number}/scheme").at("piles").item(0)
+    if not first.at("is_finished").bool() { panic("a busy destination should be finished") }
+  }
+}
+
 fn main() {
   url = settings.url("URL") else panic("URL isn't set")
   var api = web.Client { site: web.site(url) }, server = start()
@@ -214,5 +228,6 @@ fn main() {
   withdrawn = api.get_json<json.Tree>("/boxes?status=withdrawn&limit=200")
   if withdrawn.at("items").items().count() != 200 { panic("withdrawn sacks are lost") }
 
+  plan_for_most_idle(api)
   if exec.stop(server, :term, 10s) is not :exited(0) { panic("the server didn't stop cleanly") }
 }
