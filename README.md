@@ -130,6 +130,47 @@ when one leaves, or their password is stolen:
 Managers in a data folder from before they could be removed count as added together. They can't
 remove each other, and any later one can remove them.
 
+## Backing up
+
+Run these commands, and those for restoring, in the folder where you start the server. If you set
+`DATA`, put its folder in place of `data`.
+
+1. Stop the server with Ctrl-C, and wait until it has ended.
+
+2. Copy the whole data folder to a new one, which is named for the time.
+
+       mkdir -p backups && cp -a data/. "backups/$(date -u +%F-%H%M%S)"
+
+3. Start the server again. Keep a copy of the backup on another machine, and keep it private, since
+   it has the members' password hashes.
+
+## Restoring a backup
+
+**The server must be stopped for a restore, or writes may be lost.** And never copy a backup's files
+over the data folder's own. The two get mixed, and the server may refuse them as "cut short". If
+that has happened, these steps put it right.
+
+1. Stop the server with Ctrl-C, and wait until it has ended.
+
+2. Choose the backup. This takes the newest in `backups`. For another, set `backup` to its folder.
+
+       backup=$(ls -d backups/* | tail -n 1)
+
+3. Move the data folder aside, if it's still there, and copy the backup into a new one.
+
+       [ ! -e data ] || mv data "data-replaced-$(date -u +%F-%H%M%S)"
+       [ -d "$backup" ] && mkdir -m 700 data && cp -a "$backup/." data
+
+4. Start the server as usual, with `DATA_THERE=1` before the command. If the copy failed, it then
+   refuses to start, where it would otherwise start with no data.
+
+5. Check the boxes and the balance. You can then delete the folder that you moved aside.
+
+Everything since the backup is undone. So remove again any member who was removed since, and tell
+members that their passwords are as they were then. The numbers that boxes, schemes, bundles and
+shipments got since will be given out again. So relabel those, and have volunteers check their piles
+against `GET /boxes/:number/scheme` before they report.
+
 ## Routes
 
 | Route | Who | What it does |
@@ -285,6 +326,7 @@ Only tested:
   shipments. Bundles, shipments and what's due are compared with a plain model, over drawn sequences
   of requests.
 - That a data folder from before there were shipments, withdrawals or scheme numbers opens as it was.
+- That the commands for backing up and restoring work as they're written.
 - That only a held box is written off or requeued.
 - That a new destination gets the defaults, and that null is refused.
 - That the routes use what was sent, such as a new sack's count, a recount's two numbers, the `days`
