@@ -80,6 +80,27 @@ test "a new manager removes the one who has left, for good" {
   })
 }
 
+fn warns_at_restart_with(manager: Str) -> Bool {
+  since = scenarios.checkpoint()
+  restart_with(manager)
+  since.was_logged("WARNING")
+}
+
+test "a restart warns of a handover that failed, and not of a manager who is there" {
+  with_server(() => {
+    maja = club.log_in("maja")
+    ana = club.add_volunteer(maja, "ana")
+    for name in ["maja", "MAJA"] { expect not warns_at_restart_with(name) }
+    expect warns_at_restart_with("ana") and ana.get("/members").status() == 403
+    for name in ["nina", "nina", "maja"] { expect not warns_at_restart_with(name) }
+
+    ids = member_ids(maja)
+    expect maja.delete("/members/{ids["nina"]}").status() == 403
+    expect club.log_in("nina").delete("/members/{ids["maja"]}").status() == 204
+    expect warns_at_restart_with("maja") and login_status("maja") == 401
+  })
+}
+
 // Gives the data folder two managers as earlier builds did, with the same role.
 fn add_old_managers() {
   with saved_state.Store = database.open() {
