@@ -101,6 +101,31 @@ test "a restart warns of a handover that failed, and not of a manager who is the
   })
 }
 
+test "a restart warns just if the name, in any capitals, is no present manager's" {
+  (name, in_capitals) = each(("nina", "NINA"), ("žiga", "ŽIGA"), ("nina@club.si", "Nina@Club.si"))
+  (is_manager, is_removed) = (each(true, false), each(false, true))
+  with_server(() => {
+    if is_manager {
+      expect not warns_at_restart_with(name)
+    } else {
+      expect club.log_in("maja").post("/members", club.new_member_body(name)).status() == 201
+      expect warns_at_restart_with(name)
+    }
+
+    expect not warns_at_restart_with("luka")
+    luka = club.log_in("luka")
+    if is_removed {
+      expect luka.delete("/members/{member_ids(luka)[name]}").status() == 204
+    }
+
+    before = luka.get("/members").body
+    for given in [in_capitals, name] {
+      expect warns_at_restart_with(given) == (is_removed or not is_manager)
+      expect luka.get("/members").body == before
+    }
+  })
+}
+
 // Gives the data folder two managers as earlier builds did, with the same role.
 fn add_old_managers() {
   with saved_state.Store = database.open() {
@@ -175,8 +200,9 @@ test "after any restarts and removals, a manager removes just those who were add
     for at, step in steps + [Step.start_with(:luka), Step.start_with(:tine)] {
       match step {
         :start_with(manager) => {
-          restart_with(manager.name)
+          warns = warns_at_restart_with(manager.name)
           if used_names.add(manager.name) { managers.push(appointed(manager.name, at + 1)) }
+          expect warns == not managers.any(present => present.name == manager.name)
         }
         :remove(by, target) =>
           try_removal(edit managers, Int(by) % managers.size, Int(target) % managers.size)
