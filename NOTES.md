@@ -1,11 +1,10 @@
 # Notes
 
 ## Open questions
-- Which boxes can be withdrawn? The ticket doesn't say, so it's only a sack that's waiting. A claimed
-  one has to be released first (rule 6). A sorted one has a report, and a box made from a pile has
-  cards that were really counted (rule 5). So a sack that was already reported as all 0, like the
-  3,000 in the ticket, stays in the balance as received and missing. Should that be undone too? It
-  would take a way to cancel a recorded difference.
+- Should a used `MANAGER_NAME` stay used in other capitals of letters outside A to Z? Once `žiga` is
+  removed, a start with `MANAGER_NAME=ŽIGA` adds a new manager, with no warning, while `žIGA` adds
+  nobody. That's how the server library remembers used names. It's left so, since who's added was to
+  stay as it is, and only someone who starts the server can do it.
 
 ## Rules that must always hold
 1. Every call sign belongs to exactly one pile of my scheme. An exception beats any prefix, and a
@@ -60,7 +59,7 @@
   cards can only come back as a new sack, and are then received twice.
 - A manager can withdraw a sack while it's waiting, even if it was claimed and released before. It
   keeps its number, label and count, but its cards count as never received, and no difference is
-  recorded.
+  recorded. No other box can be withdrawn, and a recorded difference is never cancelled.
 - A box made from a pile is refused a withdrawal as `not_a_sack`, whatever its status.
 - A report's or a recount's note is kept only with a difference. An empty pile makes no box or
   bundle.
@@ -92,8 +91,10 @@
 - Every member sees all of the club's sorting. Records keep the name of a member who is removed.
 - A volunteer who forgets their password is removed and added again. A manager who does hands over
   to themselves under a new name.
-- A `MANAGER_NAME` is used once, whatever its capitals. If a volunteer has that name at the time, no
-  manager is added, then or later. The server logs a warning, and starts all the same.
+- A `MANAGER_NAME` is used once, whatever its capitals from A to Z. If a volunteer has that name at
+  the time, no manager is added, then or later.
+- A start logs a warning if its `MANAGER_NAME` is a volunteer's, or was used before and is no
+  manager's now, and goes on all the same. A present manager's name, in any capitals, gets none.
 - Limits: 500 destinations, 20,000 prefixes and exceptions in all, 50,000 cards in a sack, 100,000 in
   a report or a recount, and 20 claims for each member. Mailing weight is 100 g to 50 kg, and a card
   weighs 0.5 g to 10 g. A name or a label has up to 200 bytes, and a note 2,000. A shipment has 1 to

@@ -121,7 +121,8 @@ A manager can remove any manager who was added before them, but not themselves o
 when one leaves, or their password is stolen:
 
 1. Restart the server with a new `MANAGER_NAME` and `MANAGER_PASSWORD`. The name must be one that no
-   member has, and that has never been given as `MANAGER_NAME`. Otherwise nobody is added.
+   member has, and that has never been given as `MANAGER_NAME`. Otherwise nobody is added, and
+   the log has a warning, unless the name is a present manager's.
 2. Log in as the new manager, and find the old one's `id` in `GET /members`.
 3. Call `DELETE /members/:id`. Their sessions end, their claimed boxes return to the queue, and the
    records keep their name. Starting the server with that name doesn't bring them back.
@@ -333,5 +334,6 @@ Only tested:
   for `/due`, and the call sign to look up, in capitals or not.
 - That the JSON in a reply shows the destination, box, scheme, report or shipment that was saved.
 - How `/balance` divides its totals: extra or missing, open or closed, and written off or not.
+- When a start warns about `MANAGER_NAME`.
 - Who may remove whom, what a removal ends, and that a removed manager doesn't come back.
 - Races, crashes, retries and the largest sizes.

@@ -1,6 +1,7 @@
 // The routes for the club's members. Nobody joins by themselves, since a stranger could then report
 // cards that they've never seen.
 import json { Json }
+import settings
 import server/account { Password }
 import server/http { Anyone, NoLimit, Request, Response, SignedIn, Staff }
 import server/members
@@ -26,7 +27,15 @@ pub fn add_routes(edit router: http.Router<Text>) {
 // Adds the manager that the environment names, unless that name has been used before. Call it
 // before serving, so that nobody is added between reading the roles and giving the next one.
 pub fn add_manager_from_env() {
-  role = next_manager_role(database.members().list().items)
+  name = settings.text("MANAGER_NAME") else return
+
+  // The library warns if the name's owner is below the role that it's given, so a present manager's
+  // name goes with their own role.
+  role = match database.members().by_name(name) {
+    some(member) if member.role >= manager_role => member.role
+    else => next_manager_role(database.members().list().items)
+  }
+
   members.add_admin_from_env("MANAGER_NAME", "MANAGER_PASSWORD", database, role)
 }
 
