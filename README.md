@@ -24,7 +24,7 @@ keeps its data in the folder `DATA` (data). With curl and Python, in another she
     api PUT /destinations/ARI '{"name":"Italy","prefixes":["I"],"expected_cards":300}'
     api PUT /destinations/REF '{"name":"France","prefixes":["F"],"exceptions":["DL0FR"],"expected_cards":50}'
     api POST /boxes '{"label":"March sack","cards":1000}'
-    api POST /boxes/1/claim '{"piles":3}'               # scheme 1: DARC, ARI, and REF with all others
+    api POST /boxes/1/claim '{"piles":3}'               # scheme 1: DARC, ARI, and all others
     api GET '/boxes/1/lookup?call=DL0FR'                # pile 3
     api POST /boxes/1/report '{"counts":[700,240,58]}'  # bundle 1 closes, and pile 3 becomes box 2
     api GET /balance                                    # 2 cards are recorded as missing
@@ -236,8 +236,8 @@ Proved of a claim and its scheme:
 
 Proved of a report:
 - (6, 15) It's accepted exactly when it comes from the box's holder, names the box's present scheme,
-  has a count for each pile, with 100,000 cards or fewer in all, and either is confirmed or is within
-  20 cards or a tenth of the box's count. One that's refused changes nothing.
+  has a count for each pile, with 100,000 cards or fewer in all, and either is confirmed or is
+  within 20 cards or a tenth of the box's count. One that's refused changes nothing.
 - (15) Unless it's confirmed, it records no more cards than that as extra or missing.
 - (2) A finished pile joins bundles of its own destination. A shared one becomes a new box that
   lists that pile's destinations, and is held for a manager if there are none.
@@ -326,13 +326,14 @@ Only tested:
   lowest. Also their grams, their totals, which destinations `/due` shows, and the lists of
   shipments. Bundles, shipments and what's due are compared with a plain model, over drawn sequences
   of requests.
-- That a data folder from before there were shipments, withdrawals or scheme numbers opens as it was.
+- That a data folder from before there were shipments, withdrawals or scheme numbers opens as it
+  was.
 - That the commands for backing up and restoring work as they're written.
 - That only a held box is written off or requeued.
 - That a new destination gets the defaults, and that null is refused.
 - That the routes use what was sent, such as a new sack's count, a recount's two numbers, the `days`
   for `/due`, and the call sign to look up, in capitals or not.
-- That the JSON in a reply shows the destination, box, scheme, report or shipment that was saved.
+- That the JSON in a reply shows the destination, box, piles, report or shipment that was saved.
 - How `/balance` divides its totals: extra or missing, open or closed, and written off or not.
 - When a start warns about `MANAGER_NAME`.
 - Who may remove whom, what a removal ends, and that a removed manager doesn't come back.

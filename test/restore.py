@@ -1,5 +1,5 @@
 #!/usr/bin/env python3
-"""Backs up and restores the built server's data with README.md's commands, just as they're written."""
+"""Backs up and restores the built server's data with README.md's commands, as they're written."""
 import contextlib
 import json
 import os
