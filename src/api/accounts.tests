@@ -133,11 +133,14 @@ test "a restart warns just if the name, in any capitals, is no present manager's
   })
 }
 
-// Gives the data folder two managers as earlier builds did, with the same role.
+// Gives a new data folder two managers as earlier builds did, with the same role.
 fn add_old_managers() {
   with saved_state.Store = database.open() {
-    members.add_admin_from_env("FIRST_NAME", "FIRST_PASSWORD", database, 1)
-    members.add_admin_from_env("SECOND_NAME", "SECOND_PASSWORD", database, 1)
+    if database.members().list().items.is_empty() {
+      members.add_admin_from_env("FIRST_NAME", "FIRST_PASSWORD", database, 1)
+      members.add_admin_from_env("SECOND_NAME", "SECOND_PASSWORD", database, 1)
+    }
+
     database.close()
   }
 }
@@ -169,6 +172,7 @@ test "managers from an older data folder can't remove each other, and a later on
     luka = club.log_in("luka")
     for _, id in ids { expect luka.delete("/members/{id}").status() == 204 }
     expect member_ids(luka).keys() == ["luka"]
+    expect not warns_at_restart_with("luka")
   })
 }
 
