@@ -1,11 +1,5 @@
 # Notes
 
-## Open questions
-- Should a used `MANAGER_NAME` stay used in other capitals of letters outside A to Z? Once `žiga` is
-  removed, a start with `MANAGER_NAME=ŽIGA` adds a new manager, with no warning, while `žIGA` adds
-  nobody. That's how the server library remembers used names. It's left so, since who's added was to
-  stay as it is, and only someone who starts the server can do it.
-
 ## Rules that must always hold
 1. Every call sign belongs to exactly one pile of my scheme. An exception beats any prefix, and a
    longer prefix beats a shorter one.
@@ -60,6 +54,7 @@
 - A manager can withdraw a sack while it's waiting, even if it was claimed and released before. It
   keeps its number, label and count, but its cards count as never received, and no difference is
   recorded. No other box can be withdrawn, and a recorded difference is never cancelled.
+- A write-off is final.
 - A box made from a pile is refused a withdrawal as `not_a_sack`, whatever its status.
 - A report's or a recount's note is kept only with a difference. An empty pile makes no box or
   bundle.
@@ -71,7 +66,8 @@
   emptied and filled again. One from before that was kept has none, and counts as old enough to be
   due.
 - A bundle is due if it's closed, or if it's open, has cards, and was started at least `days` times
-  24 hours ago by the server's clock.
+  24 hours ago by the server's clock. So an open one that was started ahead of the clock isn't due,
+  even at `days=0`.
 - Any bundle with cards can be mailed: open or closed, due or not, and of a retired destination too.
   A shipment has no limit on its weight.
 - A bundle's grams are rounded down, and those of a shipment or of what's due add up the rounded
@@ -91,11 +87,13 @@
 - Every member sees all of the club's sorting. Records keep the name of a member who is removed.
 - A volunteer who forgets their password is removed and added again. A manager who does hands over
   to themselves under a new name.
-- A `MANAGER_NAME` is used once, whatever its capitals from A to Z. If a volunteer has that name at
-  the time, no manager is added, then or later.
+- A `MANAGER_NAME` is used once, whatever its capitals from A to Z. Other letters' capitals make a new
+  name, so once `žiga` is removed, `ŽIGA` adds a manager. If a volunteer has the name at the time,
+  no manager is added, then or later.
 - A start logs a warning if its `MANAGER_NAME` is a volunteer's, or was used before and is no
   manager's now, and goes on all the same. A present manager's name, in any capitals, gets none.
+- A `?from=` that isn't a `next` gives the first page.
 - Limits: 500 destinations, 20,000 prefixes and exceptions in all, 50,000 cards in a sack, 100,000 in
   a report or a recount, and 20 claims for each member. Mailing weight is 100 g to 50 kg, and a card
-  weighs 0.5 g to 10 g. A name or a label has up to 200 bytes, and a note 2,000. A shipment has 1 to
-  200 different bundles, each of 1 to 100,000 cards.
+  weighs 0.5 g to 10 g. A member's name has up to 64 bytes, a destination's name or a sack's label
+  200, and a note 2,000. A shipment has 1 to 200 different bundles, each of 1 to 100,000 cards.

@@ -81,7 +81,7 @@ bundle 3 open with 240.
 Bundles from before there were shipments have no `started`, and count as old enough. Any that you
 had already mailed then are still closed, and are due until you enter a shipment for them. Back up
 the data folder before you upgrade, since the older build refuses it once it has a new bundle or a
-shipment.
+shipment. If an open bundle in an old data folder has outdated weights, save its destination again.
 
 ## Putting a mistaken entry right
 
@@ -206,7 +206,9 @@ against `GET /boxes/:number/scheme` before they report.
 
 A list is `{items, next}`. Pass `next` as `?from=` for the next page, and `?limit=` for up to 200
 items. A failure is `{error, message}`, with the `field` if one is at fault. To retry a write safely,
-send the same `Idempotency-Key` header. NOTES.md has the finer rules and the limits.
+send the same `Idempotency-Key` header, which lasts a day. A retry gets the first reply, except that
+one of `POST /members`, or of a report whose reply was over about 1 MB, gets 409 `already_done`.
+NOTES.md has the finer rules and the limits.
 
 ## How sure it is
 

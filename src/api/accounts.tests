@@ -118,7 +118,7 @@ test "a restart warns just if the name, in any capitals, is no present manager's
       expect luka.delete("/members/{member_ids(luka)[name]}").status() == 204
     }
 
-    // The library takes this for a name that was never used. NOTES.md has the open question.
+    // The library takes this for a name that was never used. NOTES.md has the rule.
     if is_removed and name == "žiga" {
       expect warns_at_restart_with(name) and not warns_at_restart_with(in_capitals)
       expect member_ids(luka).keys().sorted() == ["luka", "maja", in_capitals]
