@@ -48,7 +48,7 @@ test "on tables of any size, each card of a sack ends where it belongs" {
     ("ZZ9ZZ", "held"),
   ])
   var rng = random.new(each(0..6))
-  with_club((People { maja, ana, .. }) => {
+  with_club((People { maja, ana }) => {
     france = `{"name":"France","prefixes":["F"],"exceptions":["DL0FR"],"expected_cards":250}`
     expect maja.put("/destinations/REF", france).status() == 200
     club.save_destination(maja, "JARL", ["JA"], 280)

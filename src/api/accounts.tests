@@ -2,14 +2,12 @@ import tasks
 import server/saved_state
 import server/scenarios { TestClient, anonymous, as_user, count_writes_containing, start }
 import ../main
-import ./club { with_server }
+import ./club { People, with_server }
 
 with scenarios
 
 test "only a manager adds and removes volunteers" {
-  with_server(() => {
-    maja = club.log_in("maja")
-    ana = club.add_volunteer(maja, "ana")
+  club.with_people((People { maja, ana }) => {
     expect count_writes_containing("ana password") == 0
     expect anonymous().post("/members", club.new_member_body("bor")).status() == 401
     expect ana.post("/members", club.new_member_body("bor")).status() == 403
@@ -27,8 +25,7 @@ test "only a manager adds and removes volunteers" {
 }
 
 test "a volunteer replaces the password that the manager chose" {
-  with_server(() => {
-    ana = club.add_volunteer(club.log_in("maja"), "ana")
+  club.with_people((People { ana, .. }) => {
     changed =
       ana.post("/password", `{"old_password":"ana password","new_password":"only mine now"}`)
     expect as_user("ana").with_login(changed).get("/destinations").status() == 200
@@ -51,7 +48,7 @@ fn login_status(name: Str) -> Int {
 }
 
 test "a new manager removes the one who has left, for good" {
-  club.with_two_bundles((maja, ana) => {
+  club.with_two_bundles((People { maja, ana }) => {
     for body in [`{"cards":298}`, `{"cards":297}`] {
       expect maja.post("/bundles/2/recount", body).status() == 200
     }
@@ -87,9 +84,7 @@ fn warns_at_restart_with(manager: Str) -> Bool {
 }
 
 test "a restart warns of a handover that failed, and not of a manager who is there" {
-  with_server(() => {
-    maja = club.log_in("maja")
-    ana = club.add_volunteer(maja, "ana")
+  club.with_people((People { maja, ana }) => {
     for name in ["maja", "MAJA"] { expect not warns_at_restart_with(name) }
     expect warns_at_restart_with("ana") and ana.get("/members").status() == 403
     for name in ["nina", "nina", "maja"] { expect not warns_at_restart_with(name) }

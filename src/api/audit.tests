@@ -5,7 +5,8 @@ import ./club { People, with_club }
 with scenarios
 
 test "each count that doesn't match is recorded, and the balance accounts for every card" {
-  with_club((People { maja, ana, bor }) => {
+  with_club((People { maja, ana }) => {
+    bor = club.add_volunteer(maja, "bor")
     _ = club.sort(ana, 1, [700, 240, 60])
     expect ana.get("/differences").int_at("items.size") == 0
 
@@ -34,7 +35,7 @@ test "each count that doesn't match is recorded, and the balance accounts for ev
 }
 
 test "mailed cards leave the balance's open and closed figures" {
-  club.with_four_bundles((maja, ana) => {
+  club.with_four_bundles((People { maja, ana }) => {
     expect club.mail_bundles(maja, "DARC", [(1, 100), (3, 30)]).status() == 201
     expect json.decode<Balance>(ana.get("/balance").body)
       == Balance { received: 260, in_open_bundles: 30, in_closed_bundles: 100, mailed: 130 }

@@ -2,14 +2,12 @@ import json
 import tasks
 import server/scenarios { Reply, TestClient }
 import ../ledger { Balance }
-import ./club { People, refusal, with_club, with_server }
+import ./club { People, refusal, with_club }
 
 with scenarios
 
 test "sacks wait in the order that they came" {
-  with_server(() => {
-    maja = club.log_in("maja")
-    ana = club.add_volunteer(maja, "ana")
+  club.with_people((People { maja, ana }) => {
     expect club.receive(maja, 500) == 1 and club.receive(maja, 900) == 2
 
     first = ana.get("/boxes?limit=1")
@@ -22,10 +20,9 @@ test "sacks wait in the order that they came" {
 }
 
 test "only a manager enters a sack, and it has a believable count" {
-  with_server(() => {
-    maja = club.log_in("maja")
+  club.with_people((People { maja, ana }) => {
     sack = `{"label":"March","cards":7}`
-    expect club.add_volunteer(maja, "ana").post("/boxes", sack).status() == 403
+    expect ana.post("/boxes", sack).status() == 403
     for cards in ["0", "-1", "50001", "1.5"] {
       expect maja.post("/boxes", sack.replace("7", cards)).status() == 400
     }
@@ -33,7 +30,7 @@ test "only a manager enters a sack, and it has a believable count" {
 }
 
 test "held cards are sorted again once the manager has added their destination" {
-  with_club((People { maja, ana, .. }) => {
+  with_club((People { maja, ana }) => {
     _ = club.sort(ana, 1, [997, 0, 0, 0, 3])
     club.save_destination(maja, "JARL", ["JA"], 1_000)
     expect maja.post("/boxes/1/requeue", "").text_at("error") == "not_held"
@@ -43,7 +40,7 @@ test "held cards are sorted again once the manager has added their destination" 
 }
 
 test "only held cards are written off, and that's final" {
-  with_club((People { maja, ana, .. }) => {
+  with_club((People { maja, ana }) => {
     expect maja.post("/boxes/1/write-off", "").text_at("error") == "not_held"
     _ = club.sort(ana, 1, [997, 0, 0, 0, 3])
     expect maja.post("/boxes/2/write-off", "").text_at("status") == "written_off"
@@ -62,9 +59,7 @@ fn listed(member: TestClient, path: Str) -> List<Int> {
 fn balance(member: TestClient) -> Balance { json.decode<Balance>(member.get("/balance").body) }
 
 test "mistaken sacks are withdrawn for good, and leave the queue and the balance" {
-  with_server(() => {
-    maja = club.log_in("maja")
-    ana = club.add_volunteer(maja, "ana")
+  club.with_people((People { maja, ana }) => {
     club.save_destination(maja, "DARC", ["DL"], 900)
     for number in [1, 2] {
       expect maja.post("/boxes", `{"label":"April sack","cards":300}`).int_at("number") == number
@@ -120,7 +115,7 @@ test "mistaken sacks are withdrawn for good, and leave the queue and the balance
 }
 
 test "a claimed sack is withdrawn only once it's released" {
-  with_club((People { maja, ana, .. }) => {
+  with_club((People { maja, ana }) => {
     scheme = club.claim_box(ana, 1, piles: 2)
     expect refusal(withdraw_box(maja, 1)) == "409 not_waiting"
     expect ana.get("/boxes/1/scheme").body == scheme.body
@@ -134,7 +129,7 @@ test "a claimed sack is withdrawn only once it's released" {
 }
 
 test "a sorted sack isn't withdrawn, even if it was reported as empty" {
-  with_club((People { maja, ana, .. }) => {
+  with_club((People { maja, ana }) => {
     expect club.claim_box(ana, 1, piles: 2).status() == 201
     body = json.object().put("counts", [each(0, 1_000), 0]).put("confirm", true)
     expect ana.post("/boxes/1/report", body.finish()).status() == 201
@@ -145,7 +140,7 @@ test "a sorted sack isn't withdrawn, even if it was reported as empty" {
 }
 
 test "a box made from a pile isn't withdrawn, even if it's requeued for all destinations" {
-  with_club((People { maja, ana, .. }) => {
+  with_club((People { maja, ana }) => {
     _ = club.sort(ana, 1, [700, 300])
     expect refusal(withdraw_box(maja, 2)) == "409 not_a_sack"
     _ = club.sort(ana, 2, [297, 0, 0, 3])
@@ -157,7 +152,7 @@ test "a box made from a pile isn't withdrawn, even if it's requeued for all dest
 }
 
 test "withdrawn sacks are listed oldest first, each with the time of its withdrawal" {
-  with_club((People { maja, ana, .. }) => {
+  with_club((People { maja, ana }) => {
     expect club.receive(maja, 20) == 2 and club.receive(maja, 30) == 3
     for number in [3, 1, 2] {
       scenarios.wait(1h)
@@ -173,7 +168,7 @@ test "withdrawn sacks are listed oldest first, each with the time of its withdra
 }
 
 test "of a withdrawal and a claim at once, only one gets the sack" {
-  with_club((People { maja, ana, .. }) => {
+  with_club((People { maja, ana }) => {
     (withdrawn, claimed) = simulate(
       only: [],
       () => tasks.all(() => withdraw_box(maja, 1), () => club.claim_box(ana, 1, piles: 2)),
@@ -186,7 +181,7 @@ test "of a withdrawal and a claim at once, only one gets the sack" {
 }
 
 test "of two withdrawals at once, one goes on record" {
-  with_club((People { maja, ana, .. }) => {
+  with_club((People { maja, ana }) => {
     replies = simulate(only: [], () => tasks.map_index(2, _ => withdraw_box(maja, 1)))
     [accepted, refused] = replies.sorted_by(reply => reply.status()) else panic("two were sent")
     expect accepted.body == ana.get("/boxes/1").body
@@ -196,7 +191,7 @@ test "of two withdrawals at once, one goes on record" {
 
 test "whatever fails, a withdrawal is saved whole or not at all, and can be retried" {
   set_time_limit(120s)
-  with_club((People { maja, ana, .. }) => {
+  with_club((People { maja, ana }) => {
     with_key = maja.with_header("idempotency-key", "once")
     first = simulate(() => withdraw_box(with_key, 1))
     between = (listed(ana, "/boxes"), listed(ana, "/boxes?status=withdrawn"), balance(ana).received)

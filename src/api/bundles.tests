@@ -21,7 +21,8 @@ test "bundles are listed newest first, by status and destination" {
 }
 
 test "two volunteers' piles join the same bundle at once" {
-  with_club((People { maja, ana, bor }) => {
+  with_club((People { maja, ana }) => {
+    bor = club.add_volunteer(maja, "bor")
     volunteers = [ana, bor]
     expect club.receive(maja, 1_000) == 2
     for i, volunteer in volunteers {
@@ -36,7 +37,7 @@ test "two volunteers' piles join the same bundle at once" {
 }
 
 test "a bundle that a recount finds short is open again, and is topped up first" {
-  with_club((People { maja, ana, .. }) => {
+  with_club((People { maja, ana }) => {
     _ = club.sort(ana, 1, [700, 300])
     expect ana.post("/bundles/1/recount", `{"cards":660}`).status() == 403
     expect maja.post("/bundles/1/recount", `{"cards":660}`).text_at("status") == "open"
@@ -46,7 +47,7 @@ test "a bundle that a recount finds short is open again, and is topped up first"
 }
 
 test "a destination's new weights apply to its open bundles" {
-  with_club((People { maja, ana, .. }) => {
+  with_club((People { maja, ana }) => {
     _ = club.sort(ana, 1, [700, 300])
     lighter = `{"name":"Germany","prefixes":["DL"],"expected_cards":9,"mailing_grams":132,"card_milligrams":4000}`
     expect maja.put("/destinations/DARC", lighter).int_at("mailing_grams") == 132
@@ -64,7 +65,7 @@ fn close_and_reweigh(manager: TestClient, mailing_grams: Int) {
 }
 
 test "a bundle that a recount opens again fills to its destination's higher weight" {
-  with_club((People { maja, ana, .. }) => {
+  with_club((People { maja, ana }) => {
     close_and_reweigh(maja, 3_000)
     expect maja.post("/bundles/1/recount", `{"cards":660}`).text_at("status") == "open"
     _ = club.sort(ana, club.receive(maja, 400), [400, 0])
@@ -73,7 +74,7 @@ test "a bundle that a recount opens again fills to its destination's higher weig
 }
 
 test "a short bundle takes no more cards if it has reached its destination's lower weight" {
-  with_club((People { maja, ana, .. }) => {
+  with_club((People { maja, ana }) => {
     close_and_reweigh(maja, 500)
     expect maja.post("/bundles/1/recount", `{"cards":660}`).text_at("status") == "closed"
     _ = club.sort(ana, club.receive(maja, 3), [3, 0])
@@ -90,7 +91,7 @@ test "a closed bundle keeps its own weights if a recount doesn't find it short" 
 }
 
 test "a recount of an earlier count is refused, so a pile that has joined since isn't lost" {
-  club.with_two_bundles((maja, ana) => {
+  club.with_two_bundles((People { maja, ana }) => {
     heavier = `{"name":"Germany","prefixes":["DL"],"exceptions":[],"expected_cards":950,"card_milligrams":8000}`
     expect maja.put("/destinations/DARC", heavier).status() == 200
     _ = club.sort(ana, club.receive(maja, 40), [0, 40, 0])
@@ -116,7 +117,7 @@ test "a recount of an earlier count is refused, so a pile that has joined since 
 }
 
 test "a recount and a report at once record only the cards that are missing" {
-  club.with_two_bundles((maja, ana) => {
+  club.with_two_bundles((People { maja, ana }) => {
     expect club.claim_box(ana, club.receive(maja, 40), piles: 3).status() == 201
     (recounted, reported) = simulate(
       only: [],
@@ -134,7 +135,7 @@ test "a recount and a report at once record only the cards that are missing" {
 }
 
 test "the count that a recount corrects is 0 to 100,000, and isn't null" {
-  club.with_two_bundles((maja, _) => {
+  club.with_two_bundles((People { maja, .. }) => {
     for (body, status) in [
       (`{"cards":1,"expected":null}`, 400),
       (`{"cards":1,"expected":100001}`, 400),
@@ -152,7 +153,7 @@ test "the count that a recount corrects is 0 to 100,000, and isn't null" {
 }
 
 test "a bundle shows the time of the report that made it, whatever happens to it later" {
-  with_club((People { maja, ana, .. }) => {
+  with_club((People { maja, ana }) => {
     _ = club.sort(ana, 1, [600, 400])
     started = ana.get("/boxes/1").text_at("changed.at")
     expect ana.get("/bundles/1").text_at("started") == started

@@ -5,7 +5,7 @@ import ./club { People, with_club }
 with scenarios
 
 test "a claim's scheme fits the table, and outlasts the manager's edits and a power cut" {
-  with_club((People { maja, ana, .. }) => {
+  with_club((People { maja, ana }) => {
     expect club.claim_box(ana, 1, piles: 1).status() == 400
     claimed = club.claim_box(ana, 1, piles: 3)
     expect claimed.int_at("piles.size") == 3
@@ -25,7 +25,7 @@ test "a claim's scheme fits the table, and outlasts the manager's edits and a po
 }
 
 test "a mixed box's scheme goes by today's volumes of its own destinations, and ties by code" {
-  with_club((People { maja, ana, .. }) => {
+  with_club((People { maja, ana }) => {
     _ = club.sort(ana, 1, [700, 300])
     club.save_destination(maja, "JARL", ["JA"], 5_000)
     club.save_destination(maja, "SARDINIA", ["IS"], 400)
@@ -40,7 +40,8 @@ test "a mixed box's scheme goes by today's volumes of its own destinations, and 
 }
 
 test "of two volunteers who claim a box at once, one gets it" {
-  with_club((People { ana, bor, .. }) => {
+  with_club((People { maja, ana }) => {
+    bor = club.add_volunteer(maja, "bor")
     rivals = [ana, bor]
     replies =
       simulate(only: [], () => tasks.map_index(2, i => club.claim_box(rivals[i], 1, piles: 2 + i)))
@@ -53,7 +54,8 @@ test "of two volunteers who claim a box at once, one gets it" {
 }
 
 test "a box is released by its holder or a manager, and nobody else" {
-  with_club((People { maja, ana, bor }) => {
+  with_club((People { maja, ana }) => {
+    bor = club.add_volunteer(maja, "bor")
     expect club.claim_box(ana, 1, piles: 3).status() == 201
     expect bor.delete("/boxes/1/claim").text_at("error") == "not_yours"
     expect maja.delete("/boxes/1/claim").status() == 204
@@ -63,7 +65,7 @@ test "a box is released by its holder or a manager, and nobody else" {
 }
 
 test "a volunteer holds up to 20 boxes, which return to the queue if they're removed" {
-  with_club((People { maja, ana, .. }) => {
+  with_club((People { maja, ana }) => {
     for _ in 0..20 {
       expect club.claim_box(ana, club.receive(maja, 5), piles: 2).status() == 201
     }
@@ -77,7 +79,7 @@ test "a volunteer holds up to 20 boxes, which return to the queue if they're rem
 }
 
 test "a scheme has labels, and says where any one card goes" {
-  with_club((People { maja, ana, .. }) => {
+  with_club((People { maja, ana }) => {
     claimed = club.claim_box(ana, 1, piles: 3)
     expect claimed.json_at("piles.0.prefixes") == `["DK","DL"]`
     expect claimed.json_at("piles.1.takes_all_others") == "false"

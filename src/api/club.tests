@@ -33,58 +33,60 @@ pub fn save_destination(manager: TestClient, code: Str, prefixes: List<Text>, ex
   expect manager.put("/destinations/{code}", body.finish()).status() is 200 | 201
 }
 
-pub data People { maja: TestClient, ana: TestClient, bor: TestClient }
+// Maja is the manager, and Ana is a volunteer.
+pub data People { maja: TestClient, ana: TestClient }
 
-// Runs a scene with a manager, two volunteers, four destinations, and 1,000 cards in box 1.
-pub fn with_club(scene: fn(People)) {
+// Runs a scene in which both are logged in, and nothing else has happened.
+pub fn with_people(scene: fn(People)) {
   with_server(() => {
     maja = log_in("maja")
+    scene(People { maja, ana: add_volunteer(maja, "ana") })
+  })
+}
+
+// Runs a scene with four destinations, and 1,000 cards in box 1.
+pub fn with_club(scene: fn(People)) {
+  with_people((People { maja, ana }) => {
     save_destination(maja, "DARC", ["DK", "DL"], 900)
     save_destination(maja, "ARI", ["I"], 300)
     save_destination(maja, "REF", ["F"], 50)
     save_destination(maja, "SARDINIA", ["IS"], 5)
     expect receive(maja, 1_000) == 1
-    scene(People { maja, ana: add_volunteer(maja, "ana"), bor: add_volunteer(maja, "bor") })
+    scene(People { maja, ana })
   })
 }
 
-// Runs a scene with Maja and Ana, in which DARC has an exception and weights of its own. Bundle 1
-// has 700 cards for it, and bundle 2 has 300 for ZRS. Both are open.
-pub fn with_two_bundles(scene: fn(TestClient, TestClient)) {
-  with_server(() => {
-    maja = log_in("maja")
-    ana = add_volunteer(maja, "ana")
+// Runs a scene in which DARC has an exception and weights of its own. Bundle 1 has 700 cards for
+// it, and bundle 2 has 300 for ZRS. Both are open.
+pub fn with_two_bundles(scene: fn(People)) {
+  with_people((People { maja, ana }) => {
     germany = `{"name":"Germany","prefixes":["DL"],"exceptions":["S51AB"],"expected_cards":900,"mailing_grams":5000,"card_milligrams":4000}`
     slovenia = `{"name":"Slovenia","prefixes":["S5"],"expected_cards":300}`
     expect maja.put("/destinations/DARC", germany).status() == 201
     expect maja.put("/destinations/ZRS", slovenia).status() == 201
     _ = sort(ana, receive(maja, 1_000), [700, 300, 0])
-    scene(maja, ana)
+    scene(People { maja, ana })
   })
 }
 
-// Runs a scene with Maja and Ana. DARC has bundles 1 and 2 closed with 100 cards each, and bundle 3
-// open with 30. ZRS has bundle 4 open with 30. Every card weighs 3 g.
-pub fn with_four_bundles(scene: fn(TestClient, TestClient)) {
-  with_server(() => {
-    maja = log_in("maja")
-    ana = add_volunteer(maja, "ana")
+// Runs a scene in which DARC has bundles 1 and 2 closed with 100 cards each, and bundle 3 open with
+// 30. ZRS has bundle 4 open with 30. Every card weighs 3 g.
+pub fn with_four_bundles(scene: fn(People)) {
+  with_people((People { maja, ana }) => {
     set_german_weights(maja, 300, 3_000)
     save_destination(maja, "ZRS", ["S5"], 300)
     _ = sort(ana, receive(maja, 260), [230, 30, 0])
-    scene(maja, ana)
+    scene(People { maja, ana })
   })
 }
 
-// Runs a scene with Maja and Ana, in which DARC's bundle 1 has 38 cards and weighs 102.6 g, and its
-// bundle 2 has one card of 2.7 g.
-pub fn with_uneven_bundles(scene: fn(TestClient, TestClient)) {
-  with_server(() => {
-    maja = log_in("maja")
-    ana = add_volunteer(maja, "ana")
+// Runs a scene in which DARC's bundle 1 has 38 cards and weighs 102.6 g, and its bundle 2 has one
+// card of 2.7 g.
+pub fn with_uneven_bundles(scene: fn(People)) {
+  with_people((People { maja, ana }) => {
     set_german_weights(maja, 100, 2_700)
     _ = sort(ana, receive(maja, 39), [39, 0])
-    scene(maja, ana)
+    scene(People { maja, ana })
   })
 }
 

@@ -1,6 +1,6 @@
 import tasks
 import server/scenarios { anonymous }
-import ./club { log_in, with_server }
+import ./club { People, log_in, with_server }
 
 with scenarios
 
@@ -80,7 +80,7 @@ test "a lookup says where a call sign goes, and why" {
 }
 
 test "a new volume leaves a destination's exceptions and weights, until they're given too" {
-  club.with_two_bundles((maja, _) => {
+  club.with_two_bundles((People { maja, .. }) => {
     expect maja.get("/destinations/ZRS").body
       == `{"name":"Slovenia","prefixes":["S5"],"exceptions":[],"expected_cards":300,"mailing_grams":2000,"card_milligrams":3000}`
 
@@ -108,7 +108,7 @@ const required_fields: List<Text> = ["name", "prefixes", "expected_cards"]
 
 // It takes the fields from the reply, so one that's added later has to be given a value here.
 test "whichever fields are left out, a save changes just those that it's given" {
-  club.with_two_bundles((maja, _) => {
+  club.with_two_bundles((People { maja, .. }) => {
     before = maja.get("/destinations/DARC").body
     changes = json.decode<json.Tree>(
       `{"name":"Bonn","prefixes":["DK"],"exceptions":["S52CD"],"expected_cards":7,"mailing_grams":9000,"card_milligrams":2000}`
@@ -136,7 +136,7 @@ test "whichever fields are left out, a save changes just those that it's given" 
 }
 
 test "null doesn't stand for a field that's left out" {
-  club.with_two_bundles((maja, _) => {
+  club.with_two_bundles((People { maja, .. }) => {
     before = maja.get("/destinations/DARC").body
     for field in json.decode<Map<Text, json.Tree>>(before).keys() {
       var body = json.decode<json.Tree>(before)
@@ -150,7 +150,7 @@ test "null doesn't stand for a field that's left out" {
 }
 
 test "two saves at once each keep the field that the other gave" {
-  club.with_two_bundles((maja, _) => {
+  club.with_two_bundles((People { maja, .. }) => {
     bodies = [
       germany.replace("900", `900,"mailing_grams":6000`),
       germany.replace("900", `900,"exceptions":["S52CD"]`),

@@ -8,7 +8,7 @@ fn destinations(member: TestClient, query: Str) -> List<Text> {
 }
 
 test "closed bundles are due at once, and open ones when they're old enough" {
-  with_four_bundles((_, ana) => {
+  with_four_bundles((People { ana, .. }) => {
     expect ana.get("/due").body
       == `{"items":[{"destination":"DARC","bundles":[{"number":1,"cards":100},{"number":2,"cards":100}],"cards":200,"grams":600}],"next":null}`
 
@@ -25,7 +25,7 @@ test "closed bundles are due at once, and open ones when they're old enough" {
 }
 
 test "an open bundle waits 90 days unless the caller says otherwise, and an empty one isn't due" {
-  with_four_bundles((_, _) => {
+  with_four_bundles(_ => {
     move_clock(day * 90 - 1s)
     maja = club.log_in("maja")
     expect destinations(maja, "") == ["DARC"]
@@ -38,7 +38,7 @@ test "an open bundle waits 90 days unless the caller says otherwise, and an empt
 }
 
 test "pages go by code, and pass over destinations with nothing due" {
-  with_club((People { maja, ana, .. }) => {
+  with_club((People { maja, ana }) => {
     _ = club.sort(ana, 1, [0, 900, 100, 0, 0])
     club.save_destination(maja, "REF", [], 0)
 
@@ -50,7 +50,7 @@ test "pages go by code, and pass over destinations with nothing due" {
 }
 
 test "the grams that are due add up those that the bundles show" {
-  club.with_uneven_bundles((_, ana) => {
+  club.with_uneven_bundles((People { ana, .. }) => {
     expect ana.get("/bundles/1").int_at("grams") == 102
     expect ana.get("/bundles/2").int_at("grams") == 2
     expect ana.get("/due?days=0").int_at("items.0.grams") == 104

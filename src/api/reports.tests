@@ -7,7 +7,8 @@ import ./club { People, refusal, with_club }
 with scenarios
 
 test "finished piles join bundles, and a mixed one is a new job with its own scheme" {
-  with_club((People { ana, bor, .. }) => {
+  with_club((People { maja, ana }) => {
+    bor = club.add_volunteer(maja, "bor")
     reported = club.sort(ana, 1, [700, 240, 60])
     expect json.decode<ReportReply>(reported.body).moves == [
       :bundle(ToBundle { pile: 1, cards: 667, number: 1, destination: "DARC", closes_it: true }),
@@ -33,7 +34,8 @@ test "an empty pile goes nowhere, and unexpected cards are held" {
 }
 
 test "a report that's refused leaves the claim as it was" {
-  with_club((People { maja, ana, bor }) => {
+  with_club((People { maja, ana }) => {
+    bor = club.add_volunteer(maja, "bor")
     expect club.report(ana, 1, [700, 300]).text_at("error") == "not_claimed"
     claimed = club.claim_box(ana, 1, piles: 2)
     for other in [bor, maja] {
@@ -68,9 +70,7 @@ fn bundle_summary(member: TestClient, number: Int) -> Text {
 }
 
 test "counts that are misplaced or mistyped are refused, and the right ones are then booked" {
-  club.with_server(() => {
-    maja = club.log_in("maja")
-    ana = club.add_volunteer(maja, "ana")
+  club.with_people((People { maja, ana }) => {
     club.save_destination(maja, "DARC", ["DL"], 900)
     club.save_destination(maja, "ARI", ["I"], 300)
 
@@ -169,7 +169,7 @@ test "however its claims ended, a box takes only the counts of its present schem
   rounds: Rounds,
 ) {
   set_time_limit(120s)
-  with_club((People { maja, ana, .. }) => {
+  with_club((People { maja, ana }) => {
     var holder = copy ana
     var schemes: List<Reply> = [club.claim_box(holder, 1, piles: 3)]
     for at, (ending, is_italy_busiest) in rounds {
@@ -205,7 +205,7 @@ test "however its claims ended, a box takes only the counts of its present schem
 }
 
 test "a report that races with a release and a new claim is only booked by its own scheme" {
-  with_club((People { maja, ana, .. }) => {
+  with_club((People { maja, ana }) => {
     expect club.claim_box(ana, 1, piles: 3).status() == 201
     club.save_destination(maja, "ARI", ["I"], 1_000)
     (reported, _, _) = simulate(
@@ -227,7 +227,8 @@ test "a report that races with a release and a new claim is only booked by its o
 }
 
 test "a confirmation overrides no other check" {
-  with_club((People { ana, bor, .. }) => {
+  with_club((People { maja, ana }) => {
+    bor = club.add_volunteer(maja, "bor")
     slip = `{"counts":[10000,0],"confirm":true}`
     expect refusal(send(ana, 1, slip)) == "409 not_claimed"
     expect club.claim_box(ana, 1, piles: 2).status() == 201

@@ -1,7 +1,7 @@
 import tasks
 import server/scenarios { Reply, TestClient }
 import ../ledger { Balance }
-import ./club { mail_bundles, with_four_bundles }
+import ./club { People, mail_bundles, with_four_bundles }
 
 with scenarios
 
@@ -27,7 +27,7 @@ fn figures(shipment: Reply) -> (Int, Int, Int) {
 fn balance(member: TestClient) -> Balance { json.decode<Balance>(member.get("/balance").body) }
 
 test "a shipment records its bundles, which are then mailed" {
-  with_four_bundles((maja, ana) => {
+  with_four_bundles((People { maja, ana }) => {
     body = `{"destination":"DARC","bundles":[{"number":3,"cards":30},{"number":1,"cards":100}],"note":"RR123SI"}`
     mailed = maja.post("/shipments", body)
     expect mailed.status() == 201 and mailed.text_at("by.name") == "maja"
@@ -44,7 +44,7 @@ test "a shipment records its bundles, which are then mailed" {
 }
 
 test "the first bundle at fault refuses the whole shipment, for the first of its faults" {
-  with_four_bundles((maja, _) => {
+  with_four_bundles((People { maja, .. }) => {
     expect mail_bundles(maja, "DARC", [(2, 100)]).status() == 201
     cases: List<(Text, List<(Int, Int)>, Text, Int)> = [
       ("DARC", [(1, 100), (0, 1)], "404 not_found", 1),
@@ -65,7 +65,7 @@ test "the first bundle at fault refuses the whole shipment, for the first of its
 }
 
 test "a shipment takes 1 to 200 different bundles, each with 1 to 100,000 cards" {
-  with_four_bundles((maja, _) => {
+  with_four_bundles((People { maja, .. }) => {
     malformed: List<List<(Int, Int)>> = [
       [],
       [(9, 1), (1, 100), (3, 30), (1, 99)],
@@ -80,7 +80,7 @@ test "a shipment takes 1 to 200 different bundles, each with 1 to 100,000 cards"
 }
 
 test "no pile, new weight or recount touches a mailed bundle" {
-  with_four_bundles((maja, ana) => {
+  with_four_bundles((People { maja, ana }) => {
     expect mail_bundles(maja, "DARC", [(3, 30)]).status() == 201
     expect club.sort(ana, club.receive(maja, 10), [10, 0, 0]).int_at("moves.0.number") == 5
     club.set_german_weights(maja, 100, 4_000)
@@ -93,14 +93,14 @@ test "no pile, new weight or recount touches a mailed bundle" {
 }
 
 test "a retired destination's bundles can be mailed, and a shipment adds up the grams that they show" {
-  club.with_uneven_bundles((maja, _) => {
+  club.with_uneven_bundles((People { maja, .. }) => {
     club.save_destination(maja, "DARC", [], 0)
     expect mail_bundles(maja, "DARC", [(1, 38), (2, 1)]).int_at("grams") == 104
   })
 }
 
 test "a return is recorded once, and gives the bundles back to be mailed anew" {
-  with_four_bundles((maja, ana) => {
+  with_four_bundles((People { maja, ana }) => {
     before = [ana.get("/bundles/1").body, ana.get("/bundles/3").body, ana.get("/balance").body]
     mailed = mail_bundles(maja, "DARC", [(1, 100), (3, 30)])
     scenarios.move_clock(1h)
@@ -123,7 +123,7 @@ test "a return is recorded once, and gives the bundles back to be mailed anew" {
 test "a returned bundle keeps its weights if it was closed, and otherwise gets the current ones" {
   (mailing_grams, light) =
     each((120, "closed 30 120"), (121, "open 30 120"), (5_000, "open 30 120"))
-  with_four_bundles((maja, ana) => {
+  with_four_bundles((People { maja, ana }) => {
     expect mail_bundles(maja, "DARC", [(1, 100), (3, 30)]).status() == 201
     club.set_german_weights(maja, mailing_grams, 4_000)
     expect maja.post("/shipments/1/return", "").int_at("grams") == 390
@@ -134,7 +134,7 @@ test "a returned bundle keeps its weights if it was closed, and otherwise gets t
 }
 
 test "shipments are listed newest first, by status and destination" {
-  with_four_bundles((maja, ana) => {
+  with_four_bundles((People { maja, ana }) => {
     for (destination, number, cards) in [
       ("DARC", 1, 100),
       ("ZRS", 4, 30),
@@ -158,7 +158,7 @@ test "shipments are listed newest first, by status and destination" {
 }
 
 test "bundles are mailed, returned and mailed anew, and the record outlasts a restart" {
-  with_four_bundles((maja, ana) => {
+  with_four_bundles((People { maja, ana }) => {
     wrong: List<((Int, Int), Text)> = [
       ((4, 29), "409 wrong_destination"),
       ((3, 29), "409 count_changed"),
@@ -239,7 +239,7 @@ test "bundles are mailed, returned and mailed anew, and the record outlasts a re
 }
 
 test "a pile that joins while the manager packs is never mailed uncounted" {
-  with_four_bundles((maja, ana) => {
+  with_four_bundles((People { maja, ana }) => {
     expect club.claim_box(ana, club.receive(maja, 10), piles: 3).status() == 201
     (mailed, reported) = simulate(
       only: [],
@@ -256,7 +256,7 @@ test "a pile that joins while the manager packs is never mailed uncounted" {
 }
 
 test "of two shipments and a recount at once, only one gets a bundle that they share" {
-  with_four_bundles((maja, _) => {
+  with_four_bundles((People { maja, .. }) => {
     replies = simulate(only: [], () => tasks.map_index(3, at => match at {
       0 => mail_bundles(maja, "DARC", [(1, 100), (3, 30)])
       1 => mail_bundles(maja, "DARC", [(2, 100), (3, 30)])
@@ -274,7 +274,7 @@ fn with_key(manager: TestClient, key: Str) -> TestClient {
 
 test "whatever fails, a shipment is saved whole or not at all, and a retry doesn't repeat it" {
   set_time_limit(120s)
-  with_four_bundles((maja, _) => {
+  with_four_bundles((People { maja, .. }) => {
     first = simulate(() => mail_bundles(with_key(maja, "out"), "DARC", [(1, 100), (3, 30)]))
     between = (listed(maja, "/shipments"), listed(maja, "/bundles?status=mailed"))
     expect between is ([1], [3, 1]) or (between is ([], []) and first.end is not :status(201))
@@ -287,7 +287,7 @@ test "whatever fails, a shipment is saved whole or not at all, and a retry doesn
 
 test "whatever fails, a return is saved whole or not at all, and can be retried" {
   set_time_limit(120s)
-  with_four_bundles((maja, _) => {
+  with_four_bundles((People { maja, .. }) => {
     expect mail_bundles(maja, "DARC", [(1, 100), (3, 30)]).status() == 201
     first = simulate(() => with_key(maja, "back").post("/shipments/1/return", ""))
     between = (listed(maja, "/shipments"), listed(maja, "/bundles?status=mailed"))
