@@ -81,7 +81,7 @@ test "on tables of any size, each card of a sack ends where it belongs" {
 }
 
 fn report_with_key(member: TestClient) -> Reply {
-  club.report(member.with_header("idempotency-key", "once"), 1, [700, 290])
+  club.report(club.with_key(member), 1, [700, 290])
 }
 
 test "whatever fails, a report is saved whole or not at all, and a retry doesn't repeat it" {

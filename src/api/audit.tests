@@ -1,6 +1,6 @@
 import json
 import server/scenarios
-import ./club { People, with_club }
+import ./club { People, balance, with_club }
 
 with scenarios
 
@@ -22,7 +22,7 @@ test "each count that doesn't match is recorded, and the balance accounts for ev
     expect recount is Difference { of: :bundle(1), expected: 667, counted: 669, .. }
     expect split is Difference { of: :box(2), expected: 60, counted: 56, note: "Wet cards", .. }
     expect recount.by.name == "maja" and split.by.name == "bor"
-    expect json.decode<Balance>(ana.get("/balance").body) == Balance {
+    expect balance(ana) == Balance {
       received: 1_080,
       extra: 2,
       missing: 4,
@@ -37,7 +37,7 @@ test "each count that doesn't match is recorded, and the balance accounts for ev
 test "mailed cards leave the balance's open and closed figures" {
   club.with_four_bundles((People { maja, ana }) => {
     expect club.mail_bundles(maja, "DARC", [(1, 100), (3, 30)]).status() == 201
-    expect json.decode<Balance>(ana.get("/balance").body)
+    expect balance(ana)
       == Balance { received: 260, in_open_bundles: 30, in_closed_bundles: 100, mailed: 130 }
   })
 }

@@ -2,7 +2,7 @@ import json
 import tasks
 import server/scenarios { Reply, TestClient }
 import ../ledger { Balance }
-import ./club { People, refusal, with_club }
+import ./club { People, balance, listed, refusal, with_club, with_key }
 
 with scenarios
 
@@ -52,12 +52,6 @@ fn withdraw_box(member: TestClient, number: Int) -> Reply {
   member.post("/boxes/{number}/withdraw", "")
 }
 
-fn listed(member: TestClient, path: Str) -> List<Int> {
-  json.decode<Page<BoxReply>>(member.get(path).body).items.map(box => box.number)
-}
-
-fn balance(member: TestClient) -> Balance { json.decode<Balance>(member.get("/balance").body) }
-
 test "mistaken sacks are withdrawn for good, and leave the queue and the balance" {
   club.with_people((People { maja, ana }) => {
     club.save_destination(maja, "DARC", ["DL"], 900)
@@ -106,8 +100,7 @@ test "mistaken sacks are withdrawn for good, and leave the queue and the balance
       and differences.int_at("items.0.counted") == 298
 
     // A withdrawal is sent twice.
-    with_key = maja.with_header("idempotency-key", "once")
-    (first, again) = (withdraw_box(with_key, 4), withdraw_box(with_key, 4))
+    (first, again) = (withdraw_box(with_key(maja), 4), withdraw_box(with_key(maja), 4))
     expect first.status() == 200 and again.status() == 200 and again.body == first.body
     expect listed(ana, "/boxes").is_empty() and listed(ana, "/boxes?status=withdrawn") == [2, 3, 4]
     expect balance(ana) == Balance { received: 300, missing: 2, in_open_bundles: 298 }
@@ -192,13 +185,12 @@ test "of two withdrawals at once, one goes on record" {
 test "whatever fails, a withdrawal is saved whole or not at all, and can be retried" {
   set_time_limit(120s)
   with_club((People { maja, ana }) => {
-    with_key = maja.with_header("idempotency-key", "once")
-    first = simulate(() => withdraw_box(with_key, 1))
+    first = simulate(() => withdraw_box(with_key(maja), 1))
     between = (listed(ana, "/boxes"), listed(ana, "/boxes?status=withdrawn"), balance(ana).received)
     expect between is ([], [1], 0)
       or (between is ([1], [], 1_000) and first.end is not :status(200))
 
-    retried = withdraw_box(with_key, 1)
+    retried = withdraw_box(with_key(maja), 1)
     expect retried.text_at("status") == "withdrawn" and retried.body == ana.get("/boxes/1").body
     if first.end is :status(200) { expect retried.body == first.body }
     expect balance(ana) == Balance {}

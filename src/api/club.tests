@@ -1,6 +1,7 @@
-// What the routes' tests share: a simulated server, and its people.
+// What the routes' tests share: a simulated server, its people, and their usual requests.
 import json { Json }
 import server/scenarios { Reply, TestClient, anonymous, as_user }
+import ../ledger { Balance }
 import ../main
 
 pub fn with_server(scene: fn()) {
@@ -108,8 +109,6 @@ pub fn piles_in(scheme: Reply) -> List<List<Text>> {
   )
 }
 
-pub fn refusal(reply: Reply) -> Text { "{reply.status()} {reply.text_at("error")}" }
-
 pub fn report(member: TestClient, number: Int, counts: List<Int>) -> Reply {
   member.post("/boxes/{number}/report", json.object().put("counts", counts).finish())
 }
@@ -131,4 +130,24 @@ pub fn sort(member: TestClient, number: Int, counts: List<Int>) -> Reply {
   reply = report(member, number, counts)
   expect reply.status() == 201
   reply
+}
+
+// The same member, whose requests all have one idempotency key.
+pub fn with_key(member: TestClient) -> TestClient { member.with_header("idempotency-key", "once") }
+
+pub fn refusal(reply: Reply) -> Text { "{reply.status()} {reply.text_at("error")}" }
+
+// The numbers of the boxes, bundles or shipments on a page, in order.
+pub fn listed(member: TestClient, path: Str) -> List<Int> {
+  reply = member.get(path)
+  List.filled_by(reply.int_at("items.size"), at => reply.int_at("items.{at}.number"))
+}
+
+pub fn balance(member: TestClient) -> Balance { json.decode<Balance>(member.get("/balance").body) }
+
+// A bundle's destination, status, cards and grams, as in "DARC open 30 90g".
+pub fn bundle_at(member: TestClient, number: Int) -> Text {
+  bundle = member.get("/bundles/{number}")
+  (destination, status) = (bundle.text_at("destination"), bundle.text_at("status"))
+  "{destination} {status} {bundle.int_at("cards")} {bundle.int_at("grams")}g"
 }

@@ -2,7 +2,7 @@ import tasks
 import server/scenarios { Reply, TestClient }
 import ../ledger { Balance }
 import ../records { ToBox, ToBundle }
-import ./club { People, refusal, with_club }
+import ./club { People, balance, bundle_at, refusal, with_club, with_key }
 
 with scenarios
 
@@ -64,11 +64,6 @@ fn send(member: TestClient, number: Int, body: Str) -> Reply {
   member.post("/boxes/{number}/report", body)
 }
 
-fn bundle_summary(member: TestClient, number: Int) -> Text {
-  bundle = member.get("/bundles/{number}")
-  "{bundle.text_at("destination")} {bundle.int_at("cards")}"
-}
-
 test "counts that are misplaced or mistyped are refused, and the right ones are then booked" {
   club.with_people((People { maja, ana }) => {
     club.save_destination(maja, "DARC", ["DL"], 900)
@@ -116,7 +111,7 @@ test "counts that are misplaced or mistyped are refused, and the right ones are 
     }
 
     expect send(ana, 1, `{"counts":[400,600,0],"scheme":2}`).status() == 201
-    expect bundle_summary(ana, 1) == "ARI 400" and bundle_summary(ana, 2) == "DARC 600"
+    expect bundle_at(ana, 1) == "ARI open 400 1200g" and bundle_at(ana, 2) == "DARC open 600 1800g"
 
     // A small sack may be 20 cards out.
     expect club.claim_box(ana, club.receive(maja, 100), piles: 3).int_at("scheme") == 1
@@ -133,7 +128,7 @@ test "counts that are misplaced or mistyped are refused, and the right ones are 
 
     expect (ana.get("/boxes/2").body, ana.get("/bundles").body, ana.get("/balance").body) == before
     expect club.report(ana, 2, [120, 0, 0]).status() == 201
-    expect bundle_summary(ana, 1) == "ARI 520"
+    expect bundle_at(ana, 1) == "ARI open 520 1560g"
     differences = ana.get("/differences")
     expect differences.int_at("items.size") == 1
     expect differences.int_at("items.0.expected") == 100
@@ -151,7 +146,7 @@ test "counts that are misplaced or mistyped are refused, and the right ones are 
     expect club.report(ana, 3, [500, 400, 0]).status() == 201
     expect refusal(send(ana, 4, `{"counts":[0,0,0],"confirm":false}`)) == "409 far_from_count"
     expect send(ana, 4, `{"counts":[0,0,0],"confirm":true}`).status() == 201
-    expect json.decode<Balance>(ana.get("/balance").body) == Balance {
+    expect balance(ana) == Balance {
       received: 3_100,
       extra: 20,
       missing: 1_100,
@@ -200,7 +195,8 @@ test "however its claims ended, a box takes only the counts of its present schem
       expect scheme.int_at("scheme") == at + 1
     }
 
-    expect [1, 2].map(number => bundle_summary(maja, number)).sorted() == ["ARI 400", "DARC 600"]
+    expect [1, 2].map(number => bundle_at(maja, number)).sorted()
+      == ["ARI open 400 1200g", "DARC open 600 1800g"]
   })
 }
 
@@ -218,7 +214,7 @@ test "a report that races with a release and a new claim is only booked by its o
     )
 
     if reported.status() == 201 {
-      expect bundle_summary(ana, 1) == "DARC 600"
+      expect bundle_at(ana, 1) == "DARC open 600 1800g"
     } else {
       expect refusal(reported) is "409 not_claimed" | "409 scheme_changed"
       expect ana.get("/bundles/1").status() == 404
@@ -236,9 +232,8 @@ test "a confirmation overrides no other check" {
     expect send(ana, 1, `{"counts":[100000,1],"confirm":true}`).text_at("field") == "counts"
 
     // The refusal doesn't use up a key, so the confirmed report can be sent under the same one.
-    with_key = ana.with_header("idempotency-key", "once")
-    expect refusal(club.report(with_key, 1, [10_000, 0])) == "409 far_from_count"
-    expect send(with_key, 1, slip).status() == 201
+    expect refusal(club.report(with_key(ana), 1, [10_000, 0])) == "409 far_from_count"
+    expect send(with_key(ana), 1, slip).status() == 201
     expect ana.get("/balance").int_at("extra") == 9_000
   })
 }

@@ -1,30 +1,16 @@
 import tasks
 import server/scenarios { Reply, TestClient }
 import ../ledger { Balance }
-import ./club { People, mail_bundles, with_four_bundles }
+import ./club {
+  People, balance, bundle_at, listed, mail_bundles, refusal, with_four_bundles, with_key,
+}
 
 with scenarios
-
-// A list's numbers, in order.
-fn listed(member: TestClient, path: Str) -> List<Int> {
-  reply = member.get(path)
-  List.filled_by(reply.int_at("items.size"), at => reply.int_at("items.{at}.number"))
-}
-
-fn refusal(reply: Reply) -> Text { "{reply.status()} {reply.text_at("error")}" }
-
-// A bundle's status, cards and grams.
-fn bundle_at(member: TestClient, number: Int) -> Text {
-  reply = member.get("/bundles/{number}")
-  "{reply.text_at("status")} {reply.int_at("cards")} {reply.int_at("grams")}"
-}
 
 // A shipment's number, cards and grams.
 fn figures(shipment: Reply) -> (Int, Int, Int) {
   (shipment.int_at("number"), shipment.int_at("cards"), shipment.int_at("grams"))
 }
-
-fn balance(member: TestClient) -> Balance { json.decode<Balance>(member.get("/balance").body) }
 
 test "a shipment records its bundles, which are then mailed" {
   with_four_bundles((People { maja, ana }) => {
@@ -37,7 +23,8 @@ test "a shipment records its bundles, which are then mailed" {
         + "{mailed.json_at("by")}}"
     expect ana.get("/shipments/1").body == mailed.body and ana.get("/shipments/2").status() == 404
 
-    expect bundle_at(ana, 3) == "mailed 30 90" and ana.get("/bundles/3").int_at("shipment") == 1
+    expect bundle_at(ana, 3) == "DARC mailed 30 90g"
+      and ana.get("/bundles/3").int_at("shipment") == 1
     expect listed(ana, "/bundles?status=mailed&destination=DARC") == [3, 1]
     expect listed(ana, "/bundles?status=closed") == [2] and listed(ana, "/bundles") == [4]
   })
@@ -88,7 +75,7 @@ test "no pile, new weight or recount touches a mailed bundle" {
       expect refusal(maja.post("/bundles/3/recount", body)) == "409 already_mailed"
     }
 
-    expect bundle_at(ana, 3) == "mailed 30 90" and bundle_at(ana, 5) == "open 10 40"
+    expect bundle_at(ana, 3) == "DARC mailed 30 90g" and bundle_at(ana, 5) == "DARC open 10 40g"
   })
 }
 
@@ -122,12 +109,12 @@ test "a return is recorded once, and gives the bundles back to be mailed anew" {
 
 test "a returned bundle keeps its weights if it was closed, and otherwise gets the current ones" {
   (mailing_grams, light) =
-    each((120, "closed 30 120"), (121, "open 30 120"), (5_000, "open 30 120"))
+    each((120, "DARC closed 30 120g"), (121, "DARC open 30 120g"), (5_000, "DARC open 30 120g"))
   with_four_bundles((People { maja, ana }) => {
     expect mail_bundles(maja, "DARC", [(1, 100), (3, 30)]).status() == 201
     club.set_german_weights(maja, mailing_grams, 4_000)
     expect maja.post("/shipments/1/return", "").int_at("grams") == 390
-    expect bundle_at(ana, 1) == "closed 100 300" and bundle_at(ana, 3) == light
+    expect bundle_at(ana, 1) == "DARC closed 100 300g" and bundle_at(ana, 3) == light
     expect ana.get("/bundles/1").int_at("mailing_grams") == 300
     expect ana.get("/bundles/3").int_at("mailing_grams") == mailing_grams
   })
@@ -172,7 +159,7 @@ test "bundles are mailed, returned and mailed anew, and the record outlasts a re
     expect mail_bundles(maja, "DARC", [(1, 100), (1, 100)]).status() == 400
     expect mail_bundles(maja, "DARC", []).status() == 400
     expect mail_bundles(ana, "DARC", [(1, 100)]).status() == 403
-    expect listed(ana, "/shipments").is_empty() and bundle_at(ana, 1) == "closed 100 300"
+    expect listed(ana, "/shipments").is_empty() and bundle_at(ana, 1) == "DARC closed 100 300g"
 
     // The first mailing day.
     started = ana.get("/bundles/4").text_at("started")
@@ -195,13 +182,14 @@ test "bundles are mailed, returned and mailed anew, and the record outlasts a re
     expect listed(ana, "/bundles?destination=DARC") == [5]
       and listed(ana, "/bundles?destination=ZRS") == [6]
     club.set_german_weights(maja, 100, 4_000)
-    expect bundle_at(ana, 5) == "open 10 40" and bundle_at(ana, 3) == "mailed 30 90"
+    expect bundle_at(ana, 5) == "DARC open 10 40g" and bundle_at(ana, 3) == "DARC mailed 30 90g"
     expect ana.get("/bundles/3").int_at("shipment") == 1
 
     // The first parcel comes back.
     returned = maja.post("/shipments/1/return", "")
     expect returned.status() == 200 and returned.text_at("status") == "returned"
-    expect bundle_at(ana, 1) == "closed 100 300" and bundle_at(ana, 3) == "closed 30 120"
+    expect bundle_at(ana, 1) == "DARC closed 100 300g"
+      and bundle_at(ana, 3) == "DARC closed 30 120g"
     expect not ana.get("/bundles/1").body.contains("shipment")
       and not ana.get("/bundles/3").body.contains("shipment")
     expect refusal(maja.post("/shipments/1/return", "")) == "409 already_returned"
@@ -212,7 +200,7 @@ test "bundles are mailed, returned and mailed anew, and the record outlasts a re
 
     // One of its bundles is recounted, and mailed anew.
     expect maja.post("/bundles/1/recount", `{"cards":98,"expected":100}`).status() == 200
-    expect bundle_at(ana, 1) == "closed 98 392"
+    expect bundle_at(ana, 1) == "DARC closed 98 392g"
     expect figures(mail_bundles(maja, "DARC", [(1, 98)])) == (3, 98, 392)
     expect figures(ana.get("/shipments/1")) == (1, 130, 390)
     expect listed(ana, "/shipments") == [3, 2]
@@ -220,9 +208,10 @@ test "bundles are mailed, returned and mailed anew, and the record outlasts a re
 
     // An open bundle comes back, and is filled before the newer one.
     expect maja.post("/shipments/2/return", "").status() == 200
-    expect bundle_at(ana, 4) == "open 30 90" and ana.get("/bundles/4").text_at("started") == started
+    expect bundle_at(ana, 4) == "ZRS open 30 90g"
+      and ana.get("/bundles/4").text_at("started") == started
     _ = club.sort(ana, club.receive(maja, 7), [0, 7, 0])
-    expect bundle_at(ana, 4) == "open 37 111" and bundle_at(ana, 6) == "open 5 15"
+    expect bundle_at(ana, 4) == "ZRS open 37 111g" and bundle_at(ana, 6) == "ZRS open 5 15g"
 
     scenarios.kill()
     scenarios.start([])
@@ -251,7 +240,7 @@ test "a pile that joins while the manager packs is never mailed uncounted" {
 
     outcome =
       (mailed.status(), reported.int_at("moves.0.number"), bundle_at(ana, 3), balance(ana).mailed)
-    expect outcome is (201, 5, "mailed 30 90", 130) | (409, 3, "open 40 120", 0)
+    expect outcome is (201, 5, "DARC mailed 30 90g", 130) | (409, 3, "DARC open 40 120g", 0)
   })
 }
 
@@ -268,18 +257,14 @@ test "of two shipments and a recount at once, only one gets a bundle that they s
   })
 }
 
-fn with_key(manager: TestClient, key: Str) -> TestClient {
-  manager.with_header("idempotency-key", key)
-}
-
 test "whatever fails, a shipment is saved whole or not at all, and a retry doesn't repeat it" {
   set_time_limit(120s)
   with_four_bundles((People { maja, .. }) => {
-    first = simulate(() => mail_bundles(with_key(maja, "out"), "DARC", [(1, 100), (3, 30)]))
+    first = simulate(() => mail_bundles(with_key(maja), "DARC", [(1, 100), (3, 30)]))
     between = (listed(maja, "/shipments"), listed(maja, "/bundles?status=mailed"))
     expect between is ([1], [3, 1]) or (between is ([], []) and first.end is not :status(201))
 
-    retried = mail_bundles(with_key(maja, "out"), "DARC", [(1, 100), (3, 30)])
+    retried = mail_bundles(with_key(maja), "DARC", [(1, 100), (3, 30)])
     expect retried.status() == 201 and figures(retried) == (1, 130, 390)
     expect listed(maja, "/shipments") == [1] and balance(maja).mailed == 130
   })
@@ -289,11 +274,11 @@ test "whatever fails, a return is saved whole or not at all, and can be retried"
   set_time_limit(120s)
   with_four_bundles((People { maja, .. }) => {
     expect mail_bundles(maja, "DARC", [(1, 100), (3, 30)]).status() == 201
-    first = simulate(() => with_key(maja, "back").post("/shipments/1/return", ""))
+    first = simulate(() => with_key(maja).post("/shipments/1/return", ""))
     between = (listed(maja, "/shipments"), listed(maja, "/bundles?status=mailed"))
     expect between is ([], []) or (between is ([1], [3, 1]) and first.end is not :status(200))
 
-    expect with_key(maja, "back").post("/shipments/1/return", "").text_at("status") == "returned"
+    expect with_key(maja).post("/shipments/1/return", "").text_at("status") == "returned"
     expect listed(maja, "/shipments?status=returned") == [1] and balance(maja).mailed == 0
   })
 }
