@@ -1,20 +1,31 @@
-// before_shipments/ is a data folder that the last build without shipments wrote, less its padding.
-// DARC has bundles 1 and 2 closed with 100 cards each, and bundle 3 open with 30. ZRS has bundle 4,
-// which was recounted from 30 cards to 0.
-import server/scenarios
+// Opens data folders that earlier builds wrote, less their padding.
+import server/scenarios { TestClient }
 import ./api/club
 import ./main
 
-const old_files = embed "before_shipments/"
+with scenarios
 
-// Tests use a fast hash, which the folder's own manager's password doesn't match.
-const settings: [Str] = ["DATA=old", "MANAGER_NAME=nina", "MANAGER_PASSWORD=nina password"]
+// The last build without shipments wrote this one. DARC has bundles 1 and 2 closed with 100 cards
+// each, and bundle 3 open with 30. ZRS has bundle 4, which was recounted from 30 cards to 0.
+const before_shipments = embed "before_shipments/"
 
-test "older data opens as it was, and its open bundles count as old enough" with scenarios {
+// The last build without withdrawals wrote this one, which has a box in each of its statuses. Boxes
+// 5 and 6 are the same sack of 300, entered twice by Maja.
+const before_withdrawals = embed "before_withdrawals/"
+
+// Runs a scene on those files, with a new manager, Nina. Tests use a fast hash, which the folder's
+// own manager's password doesn't match.
+fn with_old_data(files: [(Str, [u8])], scene: fn(TestClient)) {
+  settings = ["DATA=old", "MANAGER_NAME=nina", "MANAGER_PASSWORD=nina password"]
   scenarios.run(main.main, autostart: false, settings: settings, () => {
-    for (name, bytes) in old_files { scenarios.write_file("old/{name}", bytes) }
+    for (name, bytes) in files { scenarios.write_file("old/{name}", bytes) }
     scenarios.start([])
-    nina = club.log_in("nina")
+    scene(club.log_in("nina"))
+  })
+}
+
+test "older data opens as it was, and its open bundles count as old enough" {
+  with_old_data(before_shipments, nina => {
     expect nina.get("/bundles").json_at("items")
       == `[{"number":4,"destination":"ZRS","status":"open","cards":0,"grams":0,"mailing_grams":2000},{"number":3,"destination":"DARC","status":"open","cards":30,"grams":90,"mailing_grams":300}]`
     expect nina.get("/balance").body
@@ -32,15 +43,8 @@ test "older data opens as it was, and its open bundles count as old enough" with
   })
 }
 
-// The last build without withdrawals wrote this one, which has a box in each of its statuses. Boxes
-// 5 and 6 are the same sack of 300, entered twice by Maja.
-const files_before_withdrawals = embed "before_withdrawals/"
-
-test "older boxes keep their statuses, and an older sack can be withdrawn" with scenarios {
-  scenarios.run(main.main, autostart: false, settings: settings, () => {
-    for (name, bytes) in files_before_withdrawals { scenarios.write_file("old/{name}", bytes) }
-    scenarios.start([])
-    nina = club.log_in("nina")
+test "older boxes keep their statuses, and an older sack can be withdrawn" {
+  with_old_data(before_withdrawals, nina => {
     for at, status in ["sorted", "held", "sorted", "written_off", "claimed", "waiting"] {
       expect nina.get("/boxes/{at + 1}").text_at("status") == status
     }
@@ -56,11 +60,8 @@ test "older boxes keep their statuses, and an older sack can be withdrawn" with 
   })
 }
 
-test "an older box's present scheme, or else its next, is number 1" with scenarios {
-  scenarios.run(main.main, autostart: false, settings: settings, () => {
-    for (name, bytes) in files_before_withdrawals { scenarios.write_file("old/{name}", bytes) }
-    scenarios.start([])
-    nina = club.log_in("nina")
+test "an older box's present scheme, or else its next, is number 1" {
+  with_old_data(before_withdrawals, nina => {
     expect nina.get("/boxes/5/scheme").int_at("scheme") == 1
     expect nina.delete("/boxes/5/claim").status() == 204
     expect club.claim_box(nina, 5, piles: 2).int_at("scheme") == 2
