@@ -1,8 +1,8 @@
 import tasks
 import server/saved_state
-import server/scenarios { TestClient, anonymous, as_user, count_writes_containing, start }
+import server/scenarios { Reply, TestClient, anonymous, as_user, count_writes_containing, start }
 import ../main
-import ./club { People, with_server }
+import ./club { People, refusal, with_key, with_server }
 
 with scenarios
 
@@ -30,6 +30,40 @@ test "a volunteer replaces the password that the manager chose" {
       ana.post("/password", `{"old_password":"ana password","new_password":"only mine now"}`)
     expect as_user("ana").with_login(changed).get("/destinations").status() == 200
     expect anonymous().post("/login", club.new_member_body("ana")).status() == 401
+  })
+}
+
+test "logging out ends that session, and no other" {
+  with_server(() => {
+    (first, second) = (club.log_in("maja"), club.log_in("maja"))
+    expect first.post("/logout", "").status() == 204
+    expect first.get("/balance").status() == 401 and second.get("/balance").status() == 200
+  })
+}
+
+test "a volunteer who is sent twice with one key is added once, and the retry is told so" {
+  with_server(() => {
+    maja = club.log_in("maja")
+    eva = club.new_member_body("eva")
+    expect with_key(maja).post("/members", eva).status() == 201
+    expect refusal(with_key(maja).post("/members", eva)) == "409 already_done"
+    expect member_ids(maja).keys().sorted() == ["eva", "maja"]
+  })
+}
+
+fn add_named(manager: TestClient, name: Str) -> Reply {
+  manager.post(
+    "/members",
+    json.object().put("name", name).put("password", "a long password").finish(),
+  )
+}
+
+test "a member's name has up to 64 bytes" {
+  (letter, most) = each(("a", 64), ("ž", 32))
+  with_server(() => {
+    maja = club.log_in("maja")
+    expect add_named(maja, letter.repeat(most)).status() == 201
+    expect refusal(add_named(maja, letter.repeat(most + 1))) == "400 bad_name"
   })
 }
 

@@ -1,4 +1,3 @@
-import json
 import server/scenarios
 import ./club { People, balance, with_club }
 
@@ -17,8 +16,7 @@ test "each count that doesn't match is recorded, and the balance accounts for ev
     expect maja.post("/boxes/3/write-off", "").status() == 200
     _ = club.receive(maja, 80)
 
-    [recount, split] =
-      json.decode<Page<Difference>>(ana.get("/differences").body).items else panic("two differ")
+    [recount, split] = club.differences(ana) else panic("two differ")
     expect recount is Difference { of: :bundle(1), expected: 667, counted: 669, .. }
     expect split is Difference { of: :box(2), expected: 60, counted: 56, note: "Wet cards", .. }
     expect recount.by.name == "maja" and split.by.name == "bor"

@@ -19,6 +19,27 @@ test "sacks wait in the order that they came" {
   })
 }
 
+test "a page has 1 to 200 boxes, and a `from` that isn't a `next` gives the first" {
+  club.with_people((People { maja, .. }) => {
+    for _ in 0..3 { _ = club.receive(maja, 100) }
+    expect listed(maja, "/boxes?limit=2") == [1, 2]
+    expect maja.get("/boxes?limit=2&from=zzz").body == maja.get("/boxes?limit=2").body
+    for limit in [0, 201] { expect maja.get("/boxes?limit={limit}").status() == 400 }
+  })
+}
+
+test "a sack that's sent again with its key is entered once within a day, and anew after that" {
+  club.with_people((People { maja, .. }) => {
+    expect club.receive(with_key(maja), 100) == 1
+    scenarios.wait(23h)
+    expect club.receive(with_key(club.log_in("maja")), 100) == 1
+    scenarios.wait(2h)
+    later = club.log_in("maja")
+    expect club.receive(with_key(later), 100) == 2
+    expect balance(later).received == 200
+  })
+}
+
 test "only a manager enters a sack, and it has a believable count" {
   club.with_people((People { maja, ana }) => {
     sack = `{"label":"March","cards":7}`

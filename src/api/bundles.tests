@@ -1,5 +1,6 @@
 import tasks
 import server/scenarios { TestClient }
+import ../records { Difference }
 import ./club { People, with_club }
 
 with scenarios
@@ -87,6 +88,21 @@ test "a closed bundle keeps its own weights if a recount doesn't find it short" 
     close_and_reweigh(maja, 3_000)
     recounted = maja.post("/bundles/1/recount", each(`{"cards":667}`, `{"cards":670}`))
     expect recounted.text_at("status") == "closed" and recounted.int_at("mailing_grams") == 2_000
+  })
+}
+
+test "a recount needs no confirming, splits no bundle, and keeps its note only with a difference" {
+  club.with_people((People { maja, .. }) => {
+    club.save_destination(maja, "DARC", ["DL"], 900)
+    _ = club.sort(maja, club.receive(maja, 100), [100, 0])
+    expect maja.post("/bundles/1/recount", `{"cards":100,"note":"Same"}`).status() == 200
+    expect club.differences(maja).is_empty()
+
+    expect maja.post("/bundles/1/recount", `{"cards":5000,"note":"Found"}`).status() == 200
+    expect club.bundle_at(maja, 1) == "DARC closed 5000 15000g"
+    expect maja.get("/bundles/2").status() == 404
+    expect club.differences(maja)
+      is [Difference { expected: 100, counted: 5_000, note: "Found", .. }]
   })
 }
 

@@ -3,6 +3,8 @@ import json { Json }
 import server/scenarios { Reply, TestClient, anonymous, as_user }
 import ../ledger { Balance }
 import ../main
+import ../records { Difference }
+import ./paging { Page }
 
 pub fn with_server(scene: fn()) {
   scenarios.run(main.main, settings: ["MANAGER_NAME=maja", "MANAGER_PASSWORD=maja password"], scene)
@@ -144,6 +146,11 @@ pub fn listed(member: TestClient, path: Str) -> List<Int> {
 }
 
 pub fn balance(member: TestClient) -> Balance { json.decode<Balance>(member.get("/balance").body) }
+
+// Newest first.
+pub fn differences(member: TestClient) -> List<Difference> {
+  json.decode<Page<Difference>>(member.get("/differences").body).items
+}
 
 // A bundle's destination, status, cards and grams, as in "DARC open 30 90g".
 pub fn bundle_at(member: TestClient, number: Int) -> Text {

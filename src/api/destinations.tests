@@ -33,7 +33,9 @@ test "a prefix or an exception leads to one destination" {
 test "a bad field is refused by name" {
   with_server(() => {
     maja = log_in("maja")
-    expect maja.put("/destinations/darc", germany).status() == 400
+    bad_code = maja.put("/destinations/darc", germany)
+    expect bad_code.status() == 400 and bad_code.text_at("field") == "code"
+    expect bad_code.text_at("message") == "code: must be 1 to 32 capital letters, digits or hyphens"
     for (good, bad, field) in [
       ("dl", "d l", "prefixes[0]"),
       ("900", "-1", "expected_cards"),
@@ -76,6 +78,26 @@ test "a lookup says where a call sign goes, and why" {
       == `{"destination":"ARI","by":"exception","matched":"DL0IT"}`
     expect maja.get("/lookup?call=F5AB").status() == 404
     expect maja.get("/lookup?call=F5-AB").status() == 400
+  })
+}
+
+test "an exception moves once its old destination gives it up, and a claimed box doesn't follow" {
+  with_server(() => {
+    maja = log_in("maja")
+    darc = `{"name":"Germany","prefixes":["DL"],"exceptions":["S51AB"],"expected_cards":900}`
+    zrs = `{"name":"Slovenia","prefixes":["S5"],"exceptions":["S51AB"],"expected_cards":300}`
+    expect maja.put("/destinations/DARC", darc).status() == 201
+    club.save_destination(maja, "ZRS", ["S5"], 300)
+    expect maja.get("/lookup?call=S51AB").text_at("destination") == "DARC"
+    expect maja.get("/lookup?call=S51AB/P").text_at("destination") == "ZRS"
+    expect club.claim_box(maja, club.receive(maja, 100), piles: 3).status() == 201
+
+    refused = maja.put("/destinations/ZRS", zrs)
+    expect club.refusal(refused) == "409 taken" and refused.text_at("field") == "exceptions[0]"
+    expect maja.put("/destinations/DARC", darc.replace(`["S51AB"]`, "[]")).status() == 200
+    expect maja.put("/destinations/ZRS", zrs).status() == 200
+    expect maja.get("/lookup?call=S51AB").text_at("destination") == "ZRS"
+    expect maja.get("/boxes/1/lookup?call=S51AB").int_at("pile") == 1
   })
 }
 

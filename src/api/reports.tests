@@ -33,6 +33,21 @@ test "an empty pile goes nowhere, and unexpected cards are held" {
   })
 }
 
+test "with no destinations, a sack has one pile, which is held" {
+  club.with_people((People { maja, .. }) => {
+    scheme = club.claim_box(maja, club.receive(maja, 10), piles: 5)
+    expect club.piles_in(scheme) == [[]]
+    expect scheme.json_at("piles.0.is_finished") == "false"
+    expect scheme.json_at("piles.0.takes_all_others") == "true"
+
+    expect send(maja, 1, `{"counts":[10],"note":"Wet"}`).status() == 201
+    expect club.differences(maja).is_empty()
+    pile = maja.get("/boxes/2")
+    expect pile.text_at("status") == "held" and pile.int_at("cards") == 10
+    expect pile.int_at("from_box") == 1 and pile.text_at("label") == "Pile 1 of box 1"
+  })
+}
+
 test "a report that's refused leaves the claim as it was" {
   with_club((People { maja, ana }) => {
     bor = club.add_volunteer(maja, "bor")
