@@ -1,7 +1,7 @@
 import tasks
 import server/scenarios { Reply, TestClient }
 import ../ledger { Balance }
-import ../records { ToBox, ToBundle }
+import ../records { Difference, ToBox, ToBundle }
 import ./club { People, balance, bundle_at, refusal, with_club, with_key }
 
 with scenarios
@@ -79,19 +79,30 @@ fn send(member: TestClient, number: Int, body: Str) -> Reply {
   member.post("/boxes/{number}/report", body)
 }
 
-test "counts that are misplaced or mistyped are refused, and the right ones are then booked" {
-  club.with_people((People { maja, ana }) => {
-    club.save_destination(maja, "DARC", ["DL"], 900)
-    club.save_destination(maja, "ARI", ["I"], 300)
+// Ana claims box 1 for three piles, and the first two swap before she claims it again. Returns the
+// second scheme.
+fn claim_twice(maja: TestClient, ana: TestClient) -> Reply {
+  first = club.claim_box(ana, 1, piles: 3)
+  expect first.int_at("scheme") == 1 and club.piles_in(first)[..2] == [["DARC"], ["ARI"]]
+  expect maja.delete("/boxes/1/claim").status() == 204
+  club.save_destination(maja, "ARI", ["I"], 1_000)
 
-    // Ana sorts a sack, and its piles swap before she claims it again.
-    first = club.claim_box(ana, club.receive(maja, 1_000), piles: 3)
-    expect club.piles_in(first) == [["DARC"], ["ARI"], []]
-    expect maja.delete("/boxes/1/claim").status() == 204
-    club.save_destination(maja, "ARI", ["I"], 1_000)
-    expect refusal(club.report(ana, 1, [600, 400, 0])) == "409 not_claimed"
-    second = club.claim_box(ana, 1, piles: 3)
-    expect club.piles_in(second) == [["ARI"], ["DARC"], []]
+  second = club.claim_box(ana, 1, piles: 3)
+  expect second.int_at("scheme") == 2 and club.piles_in(second)[..2] == [["ARI"], ["DARC"]]
+  second
+}
+
+// What a refused report has to leave as it was.
+fn books(member: TestClient) -> List<Text> {
+  ["/boxes?status=claimed", "/bundles", "/bundles?status=closed", "/differences", "/balance"].map(
+    path => member.get(path).body
+  )
+}
+
+test "a report for any scheme but the present one is refused, whatever its counts" {
+  with_club((People { maja, ana }) => {
+    _ = claim_twice(maja, ana)
+    before = books(ana)
     for body in [
       `{"counts":[600,400,0]}`,
       `{"counts":[600,400,0],"scheme":1}`,
@@ -100,18 +111,44 @@ test "counts that are misplaced or mistyped are refused, and the right ones are 
       `{"counts":[600,400]}`,
     ] {
       reply = send(ana, 1, body)
-      expect reply.status() == 409 and reply.text_at("error") == "scheme_changed"
+      expect refusal(reply) == "409 scheme_changed"
       expect reply.text_at("message").contains("Check your piles")
     }
 
-    expect first.int_at("scheme") == 1 and second.int_at("scheme") == 2
-    expect send(maja, 1, `{"counts":[600,400,0],"scheme":1}`).status() == 403
-    expect ana.get("/bundles/1").status() == 404
-    expect ana.get("/differences").int_at("items.size") == 0
+    expect books(ana) == before
+  })
+}
 
-    // She reports by the new scheme, after a restart.
+test "a box's status and its holder are checked before its scheme's number" {
+  with_club((People { maja, ana }) => {
+    _ = claim_twice(maja, ana)
+    outdated = `{"counts":[600,400,0],"scheme":1}`
+    expect refusal(send(maja, 1, outdated)) == "403 not_yours"
+    expect maja.delete("/boxes/1/claim").status() == 204
+    expect refusal(send(ana, 1, outdated)) == "409 not_claimed"
+  })
+}
+
+test "a box's second scheme outlasts a restart, and the counts are booked by it" {
+  with_club((People { maja, ana }) => {
+    second = claim_twice(maja, ana)
     scenarios.start([])
     expect ana.get("/boxes/1/scheme").body == second.body
+    expect send(ana, 1, `{"counts":[400,600,0],"scheme":2}`).status() == 201
+    expect bundle_at(ana, 1) == "ARI open 400 1200g" and bundle_at(ana, 2) == "DARC open 600 1800g"
+  })
+}
+
+test "each box numbers its own schemes" {
+  with_club((People { maja, ana }) => {
+    _ = claim_twice(maja, ana)
+    expect club.claim_box(ana, club.receive(maja, 100), piles: 3).int_at("scheme") == 1
+  })
+}
+
+test "a report's scheme is a whole number from 1, and its confirmation is true or false" {
+  with_club((People { maja, ana }) => {
+    _ = claim_twice(maja, ana)
     for field in [
       `"scheme":0`,
       `"scheme":null`,
@@ -124,50 +161,57 @@ test "counts that are misplaced or mistyped are refused, and the right ones are 
     ] {
       expect send(ana, 1, "\{\"counts\":[400,600,0],{field}}").status() == 400
     }
+  })
+}
 
-    expect send(ana, 1, `{"counts":[400,600,0],"scheme":2}`).status() == 201
-    expect bundle_at(ana, 1) == "ARI open 400 1200g" and bundle_at(ana, 2) == "DARC open 600 1800g"
-
-    // A small sack may be 20 cards out.
-    expect club.claim_box(ana, club.receive(maja, 100), piles: 3).int_at("scheme") == 1
-    before = (ana.get("/boxes/2").body, ana.get("/bundles").body, ana.get("/balance").body)
+test "a small sack's report may be 20 cards out, and no more" {
+  with_club((People { maja, ana }) => {
+    expect club.claim_box(ana, club.receive(maja, 100), piles: 3).status() == 201
+    before = books(ana)
     for cards in [10_000, 0, 121, 79] {
       reply = club.report(ana, 2, [cards, 0, 0])
-      expect reply.status() == 409 and reply.text_at("error") == "far_from_count"
+      expect refusal(reply) == "409 far_from_count"
       expect reply.text_at("message").contains("add up to {cards} cards, but the box has 100.")
     }
 
-    for body in [`{"counts":[10000,0]}`, `{"counts":[10000,0],"confirm":true}`] {
-      expect refusal(send(ana, 2, body)) == "400 wrong_piles"
-    }
-
-    expect (ana.get("/boxes/2").body, ana.get("/bundles").body, ana.get("/balance").body) == before
+    expect books(ana) == before
     expect club.report(ana, 2, [120, 0, 0]).status() == 201
-    expect bundle_at(ana, 1) == "ARI open 520 1560g"
-    differences = ana.get("/differences")
-    expect differences.int_at("items.size") == 1
-    expect differences.int_at("items.0.expected") == 100
-      and differences.int_at("items.0.counted") == 120
+    expect bundle_at(ana, 1) == "DARC open 120 360g"
+    expect club.differences(ana) is [Difference { expected: 100, counted: 120, .. }]
+  })
+}
 
-    // A large one may be a tenth out, and either may be further if that's confirmed.
-    for _ in 0..2 {
-      expect club.claim_box(ana, club.receive(maja, 1_000), piles: 3).status() == 201
+test "a large sack's report may be a tenth out, and no more" {
+  with_club((People { ana, .. }) => {
+    expect club.claim_box(ana, 1, piles: 3).status() == 201
+    for italian in [199, 401] {
+      expect refusal(club.report(ana, 1, [700, italian, 0])) == "409 far_from_count"
     }
 
-    for german in [399, 601] {
-      expect refusal(club.report(ana, 3, [500, german, 0])) == "409 far_from_count"
+    expect club.report(ana, 1, [700, 200, 0]).status() == 201
+    expect balance(ana)
+      == Balance { received: 1_000, missing: 100, in_open_bundles: 233, in_closed_bundles: 667 }
+  })
+}
+
+test "a report that's further out is accepted once it's confirmed" {
+  with_club((People { ana, .. }) => {
+    expect club.claim_box(ana, 1, piles: 3).status() == 201
+    expect refusal(send(ana, 1, `{"counts":[0,0,0],"confirm":false}`)) == "409 far_from_count"
+    expect send(ana, 1, `{"counts":[0,0,0],"confirm":true}`).status() == 201
+    expect balance(ana) == Balance { received: 1_000, missing: 1_000 }
+  })
+}
+
+test "the number of piles is checked before their total, even if that's confirmed" {
+  with_club((People { ana, .. }) => {
+    expect club.claim_box(ana, 1, piles: 3).status() == 201
+    before = books(ana)
+    for body in [`{"counts":[10000,0]}`, `{"counts":[10000,0],"confirm":true}`] {
+      expect refusal(send(ana, 1, body)) == "400 wrong_piles"
     }
 
-    expect club.report(ana, 3, [500, 400, 0]).status() == 201
-    expect refusal(send(ana, 4, `{"counts":[0,0,0],"confirm":false}`)) == "409 far_from_count"
-    expect send(ana, 4, `{"counts":[0,0,0],"confirm":true}`).status() == 201
-    expect balance(ana) == Balance {
-      received: 3_100,
-      extra: 20,
-      missing: 1_100,
-      in_open_bundles: 686,
-      in_closed_bundles: 1_334,
-    }
+    expect books(ana) == before
   })
 }
 
