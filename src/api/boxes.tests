@@ -2,6 +2,7 @@ import json
 import tasks
 import server/scenarios { Reply, TestClient }
 import ../ledger { Balance }
+import ../records { Difference }
 import ./club { People, balance, listed, refusal, with_club, with_key }
 
 with scenarios
@@ -73,58 +74,70 @@ fn withdraw_box(member: TestClient, number: Int) -> Reply {
   member.post("/boxes/{number}/withdraw", "")
 }
 
-test "mistaken sacks are withdrawn for good, and leave the queue and the balance" {
+test "a withdrawn sack stays on record, and leaves the queue and the balance" {
   club.with_people((People { maja, ana }) => {
-    club.save_destination(maja, "DARC", ["DL"], 900)
-    for number in [1, 2] {
-      expect maja.post("/boxes", `{"label":"April sack","cards":300}`).int_at("number") == number
+    for _ in 0..2 {
+      expect maja.post("/boxes", `{"label":"April sack","cards":300}`).status() == 201
     }
 
-    // A sack was entered twice.
-    second = withdraw_box(maja, 2)
-    expect second.status() == 200 and second.text_at("status") == "withdrawn"
-    expect second.text_at("label") == "April sack" and second.int_at("cards") == 300
-    expect second.text_at("changed.name") == "maja"
-    expect ana.get("/boxes/2").body == second.body
+    withdrawn = withdraw_box(maja, 2)
+    expect withdrawn.status() == 200 and withdrawn.text_at("status") == "withdrawn"
+    expect withdrawn.text_at("label") == "April sack" and withdrawn.int_at("cards") == 300
+    expect withdrawn.text_at("changed.name") == "maja"
+    expect ana.get("/boxes/2").body == withdrawn.body
     expect listed(ana, "/boxes") == [1] and listed(ana, "/boxes?status=withdrawn") == [2]
     expect balance(ana) == Balance { received: 300, in_boxes: 300 }
-    expect ana.get("/differences").int_at("items.size") == 0
+    expect club.differences(ana).is_empty()
+  })
+}
 
-    // Refusals change nothing.
+test "only a manager withdraws a sack, and it has to exist" {
+  with_club((People { maja, ana }) => {
     expect withdraw_box(ana, 1).status() == 403 and withdraw_box(maja, 9).status() == 404
-    expect refusal(withdraw_box(maja, 2)) == "409 already_withdrawn"
-    expect refusal(club.claim_box(ana, 2, piles: 2)) == "409 not_waiting"
-    expect refusal(maja.post("/boxes/2/requeue", "")) == "409 not_held"
-    expect refusal(maja.post("/boxes/2/write-off", "")) == "409 not_held"
-    expect ana.get("/boxes/2").body == second.body
-    expect balance(ana) == Balance { received: 300, in_boxes: 300 }
+    expect balance(ana) == Balance { received: 1_000, in_boxes: 1_000 }
+  })
+}
 
-    // A count was mistyped.
-    expect maja.post("/boxes", `{"label":"May sack","cards":5000}`).int_at("number") == 3
-    expect balance(ana).received == 5_300
-    third = withdraw_box(maja, 3)
-    expect maja.post("/boxes", `{"label":"May sack","cards":500}`).int_at("number") == 4
-    expect listed(ana, "/boxes") == [1, 4] and listed(ana, "/boxes?status=withdrawn") == [2, 3]
-    expect ana.get("/boxes/3").int_at("cards") == 5_000
-    expect balance(ana) == Balance { received: 800, in_boxes: 800 }
+test "a withdrawn sack isn't withdrawn again, claimed, requeued or written off" {
+  with_club((People { maja, ana }) => {
+    withdrawn = withdraw_box(maja, 1)
+    expect refusal(withdraw_box(maja, 1)) == "409 already_withdrawn"
+    expect refusal(club.claim_box(ana, 1, piles: 2)) == "409 not_waiting"
+    expect refusal(maja.post("/boxes/1/requeue", "")) == "409 not_held"
+    expect refusal(maja.post("/boxes/1/write-off", "")) == "409 not_held"
+    expect ana.get("/boxes/1").body == withdrawn.body and balance(ana) == Balance {}
+  })
+}
 
-    // Sorting goes on, and the server restarts.
-    _ = club.sort(ana, 1, [298, 0])
+test "a mistyped sack that's withdrawn and entered again gets a new number, and counts once" {
+  club.with_people((People { maja, ana }) => {
+    expect club.receive(maja, 5_000) == 1 and balance(ana).received == 5_000
+    expect withdraw_box(maja, 1).status() == 200
+    expect club.receive(maja, 500) == 2
+    expect listed(ana, "/boxes") == [2] and ana.get("/boxes/1").int_at("cards") == 5_000
+    expect balance(ana) == Balance { received: 500, in_boxes: 500 }
+  })
+}
+
+test "a withdrawal outlasts a kill, as does the sorting of another sack" {
+  with_club((People { maja, ana }) => {
+    withdrawn = withdraw_box(maja, 1)
+    _ = club.sort(ana, club.receive(maja, 300), [298, 0])
     scenarios.kill()
     scenarios.start([])
-    expect ana.get("/boxes?status=withdrawn").json_at("items") == "[{second.body},{third.body}]"
-    expect balance(ana)
-      == Balance { received: 800, missing: 2, in_boxes: 500, in_open_bundles: 298 }
-    differences = ana.get("/differences")
-    expect differences.int_at("items.size") == 1 and differences.int_at("items.0.of.box") == 1
-    expect differences.int_at("items.0.expected") == 300
-      and differences.int_at("items.0.counted") == 298
-
-    // A withdrawal is sent twice.
-    (first, again) = (withdraw_box(with_key(maja), 4), withdraw_box(with_key(maja), 4))
-    expect first.status() == 200 and again.status() == 200 and again.body == first.body
-    expect listed(ana, "/boxes").is_empty() and listed(ana, "/boxes?status=withdrawn") == [2, 3, 4]
+    expect ana.get("/boxes?status=withdrawn").json_at("items") == "[{withdrawn.body}]"
     expect balance(ana) == Balance { received: 300, missing: 2, in_open_bundles: 298 }
+    expect club.differences(ana) is [Difference { of: :box(2), expected: 300, counted: 298, .. }]
+    expect ana.get("/differences").int_at("items.0.of.box") == 2
+  })
+}
+
+test "a withdrawal that's sent again with its key gets the first reply" {
+  with_club((People { maja, ana }) => {
+    (first, again) = (withdraw_box(with_key(maja), 1), withdraw_box(with_key(maja), 1))
+    expect first.status() == 200 and again.status() == 200 and again.body == first.body
+    expect listed(ana, "/boxes").is_empty() and listed(ana, "/boxes?status=withdrawn") == [1]
+    expect balance(ana) == Balance {}
   })
 }
 
