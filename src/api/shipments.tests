@@ -35,10 +35,13 @@ test "the first bundle at fault refuses the whole shipment, for the first of its
     expect mail_bundles(maja, "DARC", [(2, 100)]).status() == 201
     cases: List<(Text, List<(Int, Int)>, Text, Int)> = [
       ("DARC", [(1, 100), (0, 1)], "404 not_found", 1),
+      ("DARC", [(1, 100), (9, 1)], "404 not_found", 1),
+      ("DARC", [(2, 100)], "409 already_mailed", 0),
       ("ZRS", [(4, 30), (2, 99)], "409 already_mailed", 1),
       ("DARC", [(3, 30), (1, 100), (4, 29)], "409 wrong_destination", 2),
       ("NOWHERE", [(1, 100)], "409 wrong_destination", 0),
       ("DARC", [(3, 31), (9, 1), (1, 99)], "409 count_changed", 0),
+      ("DARC", [(1, 100), (3, 29)], "409 count_changed", 1),
       ("DARC", [(1, 100_000)], "409 count_changed", 0),
     ]
     for (destination, bundles, answer, at) in cases {
@@ -48,6 +51,7 @@ test "the first bundle at fault refuses the whole shipment, for the first of its
 
     expect listed(maja, "/bundles?status=mailed") == [2]
       and maja.get("/shipments/2").status() == 404
+    expect bundle_at(maja, 1) == "DARC closed 100 300g"
   })
 }
 
@@ -55,6 +59,7 @@ test "a shipment takes 1 to 200 different bundles, each with 1 to 100,000 cards"
   with_four_bundles((People { maja, .. }) => {
     malformed: List<List<(Int, Int)>> = [
       [],
+      [(1, 100), (1, 100)],
       [(9, 1), (1, 100), (3, 30), (1, 99)],
       [(9, 1), (1, 0)],
       [(1, 100_001)],
@@ -63,6 +68,25 @@ test "a shipment takes 1 to 200 different bundles, each with 1 to 100,000 cards"
     for bundles in malformed { expect mail_bundles(maja, "DARC", bundles).status() == 400 }
     expect mail_bundles(maja, "darc", [(1, 100)]).status() == 400
     expect mail_bundles(maja, "DARC", List.filled_by(200, at => (at + 5, 1))).status() == 404
+    expect listed(maja, "/shipments").is_empty()
+  })
+}
+
+test "only a manager mails bundles" {
+  with_four_bundles((People { ana, .. }) => {
+    expect mail_bundles(ana, "DARC", [(1, 100)]).status() == 403
+    expect listed(ana, "/shipments").is_empty() and bundle_at(ana, 1) == "DARC closed 100 300g"
+  })
+}
+
+test "mailed bundles, of any destination, are listed as mailed and are no longer due" {
+  with_four_bundles((People { maja, ana }) => {
+    expect mail_bundles(maja, "DARC", [(3, 30), (1, 100)]).status() == 201
+    expect mail_bundles(maja, "ZRS", [(4, 30)]).status() == 201
+    expect listed(ana, "/bundles?status=mailed") == [4, 3, 1]
+    expect ana.get("/due?days=0").json_at("items")
+      == `[{"destination":"DARC","bundles":[{"number":2,"cards":100}],"cards":100,"grams":300}]`
+    expect balance(ana) == Balance { received: 260, mailed: 160, in_closed_bundles: 100 }
   })
 }
 
@@ -71,11 +95,18 @@ test "no pile, new weight or recount touches a mailed bundle" {
     expect mail_bundles(maja, "DARC", [(3, 30)]).status() == 201
     expect club.sort(ana, club.receive(maja, 10), [10, 0, 0]).int_at("moves.0.number") == 5
     club.set_german_weights(maja, 100, 4_000)
-    for body in [`{"cards":29}`, `{"cards":30,"expected":30}`, `{"cards":29,"expected":7}`] {
+    for body in [
+      `{"cards":29}`,
+      `{"cards":30}`,
+      `{"cards":30,"expected":30}`,
+      `{"cards":29,"expected":7}`,
+    ] {
       expect refusal(maja.post("/bundles/3/recount", body)) == "409 already_mailed"
     }
 
     expect bundle_at(ana, 3) == "DARC mailed 30 90g" and bundle_at(ana, 5) == "DARC open 10 40g"
+    expect ana.get("/bundles/3").int_at("shipment") == 1
+    expect listed(ana, "/bundles?destination=DARC") == [5]
   })
 }
 
@@ -98,6 +129,11 @@ test "a return is recorded once, and gives the bundles back to be mailed anew" {
     expect returned.json_at("by") == mailed.json_at("by")
     expect before
       == [ana.get("/bundles/1").body, ana.get("/bundles/3").body, ana.get("/balance").body]
+    for number in [1, 3] {
+      expect not ana.get("/bundles/{number}").body.contains("shipment")
+    }
+
+    expect maja.post("/shipments/9/return", "").status() == 404
 
     // A second return mustn't take a bundle out of the shipment that has it now.
     expect mail_bundles(maja, "DARC", [(3, 30)]).int_at("number") == 2
@@ -117,6 +153,36 @@ test "a returned bundle keeps its weights if it was closed, and otherwise gets t
     expect bundle_at(ana, 1) == "DARC closed 100 300g" and bundle_at(ana, 3) == light
     expect ana.get("/bundles/1").int_at("mailing_grams") == 300
     expect ana.get("/bundles/3").int_at("mailing_grams") == mailing_grams
+    expect club.differences(ana).is_empty()
+  })
+}
+
+test "a returned bundle is recounted and mailed anew, and its first shipment keeps its figures" {
+  with_four_bundles((People { maja, ana }) => {
+    expect mail_bundles(maja, "DARC", [(1, 100), (3, 30)]).status() == 201
+    club.set_german_weights(maja, 100, 4_000)
+    expect maja.post("/shipments/1/return", "").status() == 200
+    expect balance(ana) == Balance { received: 260, in_closed_bundles: 230, in_open_bundles: 30 }
+
+    expect maja.post("/bundles/1/recount", `{"cards":98,"expected":100}`).status() == 200
+    expect bundle_at(ana, 1) == "DARC closed 98 392g"
+    expect figures(mail_bundles(maja, "DARC", [(1, 98)])) == (2, 98, 392)
+    expect figures(ana.get("/shipments/1")) == (1, 130, 390)
+  })
+}
+
+test "an open bundle that's returned keeps its start, and is filled before a newer one" {
+  with_four_bundles((People { maja, ana }) => {
+    started = ana.get("/bundles/4").text_at("started")
+    expect mail_bundles(maja, "ZRS", [(4, 30)]).status() == 201
+    _ = club.sort(ana, club.receive(maja, 5), [0, 5, 0])
+    expect listed(ana, "/bundles?destination=ZRS") == [5]
+
+    expect maja.post("/shipments/1/return", "").status() == 200
+    expect bundle_at(ana, 4) == "ZRS open 30 90g"
+      and ana.get("/bundles/4").text_at("started") == started
+    _ = club.sort(ana, club.receive(maja, 7), [0, 7, 0])
+    expect bundle_at(ana, 4) == "ZRS open 37 111g" and bundle_at(ana, 5) == "ZRS open 5 15g"
   })
 }
 
@@ -135,6 +201,7 @@ test "shipments are listed newest first, by status and destination" {
     expect listed(ana, "/shipments") == [4, 2, 1]
       and listed(ana, "/shipments?status=returned") == [3]
     expect listed(ana, "/shipments?destination=DARC") == [4, 1]
+    expect listed(ana, "/shipments?status=returned&destination=DARC") == [3]
     expect listed(ana, "/shipments?status=returned&destination=ZRS").is_empty()
     expect ana.get("/shipments?status=open").status() == 400
 
@@ -144,86 +211,27 @@ test "shipments are listed newest first, by status and destination" {
   })
 }
 
-test "bundles are mailed, returned and mailed anew, and the record outlasts a restart" {
+test "shipments, returns and their bundles outlast a kill" {
   with_four_bundles((People { maja, ana }) => {
-    wrong: List<((Int, Int), Text)> = [
-      ((4, 29), "409 wrong_destination"),
-      ((3, 29), "409 count_changed"),
-      ((9, 1), "404 not_found"),
-    ]
-    for (second, answer) in wrong {
-      refused = mail_bundles(maja, "DARC", [(1, 100), second])
-      expect refusal(refused) == answer and refused.text_at("field") == "bundles[1]"
+    expect mail_bundles(maja, "DARC", [(1, 100), (3, 30)]).status() == 201
+    expect figures(mail_bundles(maja, "ZRS", [(4, 30)])) == (2, 30, 90)
+    for number in [1, 2] {
+      expect maja.post("/shipments/{number}/return", "").status() == 200
     }
 
-    expect mail_bundles(maja, "DARC", [(1, 100), (1, 100)]).status() == 400
-    expect mail_bundles(maja, "DARC", []).status() == 400
-    expect mail_bundles(ana, "DARC", [(1, 100)]).status() == 403
-    expect listed(ana, "/shipments").is_empty() and bundle_at(ana, 1) == "DARC closed 100 300g"
-
-    // The first mailing day.
-    started = ana.get("/bundles/4").text_at("started")
-    first = mail_bundles(maja, "DARC", [(3, 30), (1, 100)])
-    expect first.status() == 201
-      and first.text_at("by.name") == "maja"
-      and figures(first) == (1, 130, 390)
-    expect first.json_at("bundles")
-      == `[{"number":1,"cards":100,"grams":300},{"number":3,"cards":30,"grams":90}]`
-    expect figures(mail_bundles(maja, "ZRS", [(4, 30)])) == (2, 30, 90)
-    expect refusal(mail_bundles(maja, "DARC", [(1, 100)])) == "409 already_mailed"
-    expect refusal(maja.post("/bundles/3/recount", `{"cards":30}`)) == "409 already_mailed"
-    expect listed(ana, "/bundles?status=mailed") == [4, 3, 1]
-    expect ana.get("/due?days=0").json_at("items")
-      == `[{"destination":"DARC","bundles":[{"number":2,"cards":100}],"cards":100,"grams":300}]`
-    expect balance(ana) == Balance { received: 260, mailed: 160, in_closed_bundles: 100 }
-
-    // New piles and new weights pass the mailed bundles by.
-    _ = club.sort(ana, club.receive(maja, 15), [10, 5, 0])
-    expect listed(ana, "/bundles?destination=DARC") == [5]
-      and listed(ana, "/bundles?destination=ZRS") == [6]
-    club.set_german_weights(maja, 100, 4_000)
-    expect bundle_at(ana, 5) == "DARC open 10 40g" and bundle_at(ana, 3) == "DARC mailed 30 90g"
-    expect ana.get("/bundles/3").int_at("shipment") == 1
-
-    // The first parcel comes back.
-    returned = maja.post("/shipments/1/return", "")
-    expect returned.status() == 200 and returned.text_at("status") == "returned"
-    expect bundle_at(ana, 1) == "DARC closed 100 300g"
-      and bundle_at(ana, 3) == "DARC closed 30 120g"
-    expect not ana.get("/bundles/1").body.contains("shipment")
-      and not ana.get("/bundles/3").body.contains("shipment")
-    expect refusal(maja.post("/shipments/1/return", "")) == "409 already_returned"
-    expect maja.post("/shipments/9/return", "").status() == 404
-    expect ana.get("/differences").int_at("items.size") == 0
-    expect balance(ana)
-      == Balance { received: 275, mailed: 30, in_closed_bundles: 230, in_open_bundles: 15 }
-
-    // One of its bundles is recounted, and mailed anew.
-    expect maja.post("/bundles/1/recount", `{"cards":98,"expected":100}`).status() == 200
-    expect bundle_at(ana, 1) == "DARC closed 98 392g"
-    expect figures(mail_bundles(maja, "DARC", [(1, 98)])) == (3, 98, 392)
-    expect figures(ana.get("/shipments/1")) == (1, 130, 390)
-    expect listed(ana, "/shipments") == [3, 2]
-      and listed(ana, "/shipments?status=returned&destination=DARC") == [1]
-
-    // An open bundle comes back, and is filled before the newer one.
-    expect maja.post("/shipments/2/return", "").status() == 200
-    expect bundle_at(ana, 4) == "ZRS open 30 90g"
-      and ana.get("/bundles/4").text_at("started") == started
-    _ = club.sort(ana, club.receive(maja, 7), [0, 7, 0])
-    expect bundle_at(ana, 4) == "ZRS open 37 111g" and bundle_at(ana, 6) == "ZRS open 5 15g"
+    expect maja.post("/bundles/1/recount", `{"cards":98}`).status() == 200
+    expect mail_bundles(maja, "DARC", [(1, 98)]).status() == 201
 
     scenarios.kill()
     scenarios.start([])
+    expect listed(ana, "/shipments") == [3] and listed(ana, "/shipments?status=returned") == [2, 1]
     expect balance(ana) == Balance {
-      received: 282,
+      received: 260,
       missing: 2,
       mailed: 98,
-      in_closed_bundles: 130,
-      in_open_bundles: 52,
+      in_closed_bundles: 100,
+      in_open_bundles: 60,
     }
-
-    expect listed(ana, "/shipments?status=returned") == [2, 1]
   })
 }
 
