@@ -130,35 +130,51 @@ test "a restart warns of a handover that failed, and not of a manager who is the
   })
 }
 
-test "a restart warns just if the name, in any capitals, is no present manager's" {
+// Adds a manager or a volunteer with that name, and then a later manager, Luka, whom it returns.
+fn add_before_luka(name: Str, is_manager: Bool) -> TestClient {
+  if is_manager {
+    expect not warns_at_restart_with(name)
+  } else {
+    expect club.log_in("maja").post("/members", club.new_member_body(name)).status() == 201
+    expect warns_at_restart_with(name)
+  }
+
+  expect not warns_at_restart_with("luka")
+  club.log_in("luka")
+}
+
+test "a present member's name, in any capitals, adds nobody, and warns unless it's a manager's" {
   (name, in_capitals) = each(("nina", "NINA"), ("žiga", "ŽIGA"), ("nina@club.si", "Nina@Club.si"))
-  (is_manager, is_removed) = (each(true, false), each(false, true))
+  is_manager = each(true, false)
   with_server(() => {
-    if is_manager {
-      expect not warns_at_restart_with(name)
-    } else {
-      expect club.log_in("maja").post("/members", club.new_member_body(name)).status() == 201
-      expect warns_at_restart_with(name)
-    }
-
-    expect not warns_at_restart_with("luka")
-    luka = club.log_in("luka")
-    if is_removed {
-      expect luka.delete("/members/{member_ids(luka)[name]}").status() == 204
-    }
-
-    // The library takes this for a name that was never used. NOTES.md has the rule.
-    if is_removed and name == "žiga" {
-      expect warns_at_restart_with(name) and not warns_at_restart_with(in_capitals)
-      expect member_ids(luka).keys().sorted() == ["luka", "maja", in_capitals]
-      return
-    }
-
+    luka = add_before_luka(name, is_manager)
     before = luka.get("/members").body
     for given in [in_capitals, name] {
-      expect warns_at_restart_with(given) == (is_removed or not is_manager)
+      expect warns_at_restart_with(given) == not is_manager
       expect luka.get("/members").body == before
     }
+  })
+}
+
+test "a used name warns and adds nobody once its member is removed, in any capitals from A to Z" {
+  (name, in_capitals) = each(("nina", "NINA"), ("žiga", "žIGA"), ("nina@club.si", "Nina@Club.si"))
+  with_server(() => {
+    luka = add_before_luka(name, is_manager: each(true, false))
+    expect luka.delete("/members/{member_ids(luka)[name]}").status() == 204
+    before = luka.get("/members").body
+    for given in [in_capitals, name] {
+      expect warns_at_restart_with(given) and luka.get("/members").body == before
+    }
+  })
+}
+
+// That's how the server library remembers used names.
+test "a removed member's name with a capital outside A to Z is a new one, and adds a manager" {
+  with_server(() => {
+    luka = add_before_luka("žiga", is_manager: each(true, false))
+    expect luka.delete("/members/{member_ids(luka)["žiga"]}").status() == 204
+    expect warns_at_restart_with("žiga") and not warns_at_restart_with("ŽIGA")
+    expect member_ids(luka).keys().sorted() == ["luka", "maja", "ŽIGA"]
   })
 }
 
