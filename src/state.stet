@@ -1,5 +1,7 @@
 // The stored data, and the rules that every change to it has to follow. It all belongs to one club,
 // whose members may see all of it.
+part state/queries
+
 import server/saved_state { Tx }
 import server/store
 import ./bundle { Bundle, BundleNumber, Weights }
@@ -83,49 +85,6 @@ pub const manager_role = 1
 // The world has about 200 card bureaus.
 const max_destinations = 500
 const max_entries = 20_000
-
-// Every destination's prefixes and exceptions.
-pub fn State.directory(self) -> List<Entry> {
-  claim every entry: Entry { result.has(entry) == @lists(entry) }
-
-  var entries = List<Entry>()
-  rows = @destinations.all().to_list()
-  for at, (code, destination) in rows {
-    invariant every entry: Entry {
-      entries.has(entry)
-        == any i in 0..at { rows[i].0 == entry.destination and rows[i].1.lists(entry) }
-    }
-
-    entries.append(destination.entries(code))
-  }
-
-  entries
-}
-
-// Whether the manager has given that prefix or exception to that destination.
-pub spec fn State.lists(self, entry: Entry) -> Bool {
-  @destinations.row(entry.destination) is some(destination) and destination.lists(entry)
-}
-
-// The destinations that have a prefix or an exception.
-pub fn State.owners(self, kind: Kind, sign: CallSign) -> List<Text> {
-  claim every destination: Text {
-    if @lists(Entry { kind, sign, destination }) { result.has(destination) }
-  }
-
-  match kind {
-    :prefix => @destinations.all_with_key(it => it.prefix, Text(sign)).keys()
-    :exception => @destinations.all_with_key(it => it.exception, Text(sign)).keys()
-  }
-}
-
-pub fn State.weights_of(self, destination: Str) -> Weights? {
-  @destinations.read(destination, row => row.weights)
-}
-
-fn State.entry_count(self) -> Int {
-  @destinations.all_by(it => it.prefix).count() + @destinations.all_by(it => it.exception).count()
-}
 
 // A held box may be opened up to all destinations, since its cards weren't the expected ones.
 fn has_same_cards(was: CardBox?, now: CardBox?) -> Bool {
