@@ -6,7 +6,7 @@ limits src/main.stet
   may read $BACKUP_SENT
   // `including` lets an operator link a subfolder to another disk, which they name in MORE_DATA.
   may edit ($DATA or data) including $MORE_DATA
-  // A change that skipped its proof could break what src/state.stet proves of all the rows.
+  // A change that skipped its proof could break what src/state/ proves of all the rows.
   nobody may use saved_state.Tx.skip_proof
   // So a role never changes, and a member is only removed or shut out by one with a higher role.
   nobody may use members.set_role, members.allowed_by_app, members.as_self, members.delete_account

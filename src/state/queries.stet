@@ -39,7 +39,3 @@ pub fn State.owners(self, kind: Kind, sign: CallSign) -> List<Text> {
 pub fn State.weights_of(self, destination: Str) -> Weights? {
   @destinations.read(destination, row => row.weights)
 }
-
-fn State.entry_count(self) -> Int {
-  @destinations.all_by(it => it.prefix).count() + @destinations.all_by(it => it.exception).count()
-}
