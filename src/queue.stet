@@ -1,6 +1,6 @@
 // How boxes enter the queue and move through it.
 import error
-import ./card_box { BoxNumber, CardBox, CardCount, SchemeNumber, Status }
+import ./card_box { BoxNumber, CardBox, CardCount, Status }
 import ./destination { Volume }
 import ./directory { Entry }
 import ./planner { TableSize }
@@ -23,17 +23,16 @@ pub fn receive(edit state: State, label: Str, cards: CardCount, by: Stamp) -> Bo
   add(edit state, CardBox { label, cards, status: :waiting, changed: by })
 }
 
-fn find_with_status(state: State, number: BoxNumber, status: Status) -> CardBox {
-  box = find(state, number)
+pub fn check_status(box: CardBox, status: Status) {
   if box.status != status {
     fail error.conflict("The box is {box.status}.", code: "not_{status}")
   }
-
-  box
 }
 
-fn set_status(edit state: State, number: BoxNumber, status: Status, by: Stamp) {
-  state.boxes.put(number, CardBox { ..find(state, number), status, changed: by })
+pub fn check_holder(box: CardBox, by: Stamp) {
+  if box.holder() != by.member_id {
+    fail error.forbidden("Someone else has claimed the box.", code: "not_yours")
+  }
 }
 
 pub fn claim_box(edit state: State, number: BoxNumber, table_size: TableSize, by: Stamp) {
@@ -58,13 +57,14 @@ pub fn claim_box(edit state: State, number: BoxNumber, table_size: TableSize, by
       and puts_busiest_first(saved, old state, box)
   }
 
-  box = find_with_status(state, number, :waiting)
+  box = find(state, number)
+  check_status(box, :waiting)
   if state.boxes.count_by(it => it.holder, by.member_id) >= max_claims_per_member {
     fail error.conflict("Report or release one of your boxes first.", code: "too_many_claims")
   }
 
   state.schemes.insert(number, Scheme(state.directory(), expected_cards(state, box), table_size))
-  set_status(edit state, number, :claimed, by)
+  state.boxes.put(number, CardBox { ..box, status: :claimed, changed: by })
 }
 
 spec fn has_whole_directory(scheme: Scheme, state: State) -> Bool {
@@ -111,12 +111,18 @@ fn expected_cards(state: State, box: CardBox) -> Map<Text, Volume> {
 }
 
 pub fn scheme_of(state: State, number: BoxNumber) -> Scheme {
-  _ = find_with_status(state, number, :claimed)
+  check_status(find(state, number), :claimed)
+  scheme_of_claimed(state, number)
+}
+
+// The caller has checked that the box is claimed.
+pub fn scheme_of_claimed(state: State, number: BoxNumber) -> Scheme {
   state.schemes.get(number) else panic("a claimed box has a scheme")
 }
 
 pub fn release(edit state: State, number: BoxNumber, by: Stamp, is_manager: Bool) {
-  box = find_with_status(state, number, :claimed)
+  box = find(state, number)
+  check_status(box, :claimed)
   if not is_manager { check_holder(box, by) }
   state.schemes.remove(number)
   state.boxes.put(number, CardBox {
@@ -127,47 +133,24 @@ pub fn release(edit state: State, number: BoxNumber, by: Stamp, is_manager: Bool
   })
 }
 
-// Returns the scheme that a box's holder sorted it by, which has to be its present one.
-pub fn scheme_to_report(
-  state: State,
-  number: BoxNumber,
-  sorted_by: SchemeNumber,
-  by: Stamp,
-) -> Scheme {
-  box = find_with_status(state, number, :claimed)
-  check_holder(box, by)
-  if sorted_by != box.scheme_number {
-    fail error.conflict(
-      "The box's scheme is now number {box.scheme_number}. Check your piles against the new scheme.",
-      code: "scheme_changed",
-    )
-  }
-
-  scheme_of(state, number)
-}
-
 // Marks a claimed box as sorted. The caller has to put its cards somewhere.
-pub fn finish(edit state: State, number: BoxNumber, by: Stamp) {
+pub fn finish(edit state: State, number: BoxNumber, box: CardBox, by: Stamp) {
   state.schemes.remove(number)
-  set_status(edit state, number, :sorted, by)
-}
-
-fn check_holder(box: CardBox, by: Stamp) {
-  if box.holder() != by.member_id {
-    fail error.forbidden("Someone else has claimed the box.", code: "not_yours")
-  }
+  state.boxes.put(number, CardBox { ..box, status: :sorted, changed: by })
 }
 
 // Has a held box sorted again from the start, as after adding the prefixes that its cards lacked.
 pub fn requeue(edit state: State, number: BoxNumber, by: Stamp) {
-  box = find_with_status(state, number, :held)
+  box = find(state, number)
+  check_status(box, :held)
   state.boxes.put(number, CardBox { ..box, destinations: none, status: :waiting, changed: by })
 }
 
 // Takes a held box's cards out of the sorting, as undeliverable.
 pub fn write_off(edit state: State, number: BoxNumber, by: Stamp) {
-  _ = find_with_status(state, number, :held)
-  set_status(edit state, number, :written_off, by)
+  box = find(state, number)
+  check_status(box, :held)
+  state.boxes.put(number, CardBox { ..box, status: :written_off, changed: by })
 }
 
 // Strikes out a sack that was entered by mistake. A box made from a pile was never entered, and a
@@ -202,6 +185,6 @@ pub fn withdraw(edit state: State, number: BoxNumber, by: Stamp) {
     fail error.conflict("The box is a pile from another box.", code: "not_a_sack")
   }
 
-  _ = find_with_status(state, number, :waiting)
-  set_status(edit state, number, :withdrawn, by)
+  check_status(box, :waiting)
+  state.boxes.put(number, CardBox { ..box, status: :withdrawn, changed: by })
 }

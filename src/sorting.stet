@@ -6,15 +6,16 @@ import ./ledger
 import ./outgoing
 import ./queue
 import ./records { Difference, Move, Note, ToBox, ToBundle }
-import ./scheme { Pile }
+import ./scheme { Pile, Scheme }
 import ./stamp { Stamp }
 import ./state { State }
 
-// `counts` has the cards on each pile of the scheme that the volunteer sorted by.
+// `scheme_number` names the scheme that the volunteer followed, and `counts` has the cards on each
+// of its piles.
 pub fn report(
   edit state: State,
   number: BoxNumber,
-  sorted_by: SchemeNumber,
+  scheme_number: SchemeNumber,
   counts: [CardCount],
   is_confirmed: Bool,
   note: Note,
@@ -29,7 +30,7 @@ pub fn report(
     == ((old state).boxes.row(number) is some(box)
       and box.status is :claimed
       and box.changed.member_id == by.member_id
-      and box.scheme_number == sorted_by
+      and box.scheme_number == scheme_number
       and (old state).schemes.row(number)?.piles.size == counts.size
       and counts.sum(count => Int(count)) <= 100_000
       and (is_confirmed or is_near(counts.sum(count => Int(count)), box.cards)))
@@ -54,30 +55,17 @@ pub fn report(
       and boxes_follow(saved, old state, state)
   }
 
-  expected = queue.find(state, number).cards
-  scheme = queue.scheme_to_report(state, number, sorted_by, by)
-  if counts.size != scheme.piles.size {
-    fail error.bad_request(
-      "Give a count for each of the {scheme.piles.size} piles.",
-      code: "wrong_piles",
-    )
-  }
+  // The order of these checks is a rule, since the first that fails gives the refusal.
+  box = queue.find(state, number)
+  queue.check_status(box, :claimed)
+  queue.check_holder(box, by)
+  check_scheme_number(box, scheme_number)
+  scheme = queue.scheme_of_claimed(state, number)
+  counted = checked_total(counts, scheme)
+  if not is_confirmed { check_not_far(counted, box) }
 
-  counted = error.check_field(
-    "counts",
-    CardCount.of(counts.sum(count => Int(count))),
-    "must add up to 100,000 or less",
-  )
-
-  if is_far(counted, expected) and not is_confirmed {
-    fail error.conflict(
-      "The piles add up to {counted} cards, but the box has {expected}. Check them, or confirm the report.",
-      code: "far_from_count",
-    )
-  }
-
-  queue.finish(edit state, number, by)
-  ledger.record(edit state, Difference { of: :box(number), expected, counted, note, by })
+  queue.finish(edit state, number, box, by)
+  ledger.record(edit state, Difference { of: :box(number), expected: box.cards, counted, note, by })
 
   spec emptied = state
   var moves = List<Move>()
@@ -98,10 +86,40 @@ pub fn report(
   state.reports.insert(number, moves)
 }
 
-// Whether a total is so far from the box's count that it may be a typing slip.
-fn is_far(counted: CardCount, expected: CardCount) -> Bool {
-  gap = (counted - expected).abs()
-  gap > 20 and gap * 10 > expected
+fn check_scheme_number(box: CardBox, scheme_number: SchemeNumber) {
+  if scheme_number != box.scheme_number {
+    fail error.conflict(
+      "The box's scheme is now number {box.scheme_number}. Check your piles against the new scheme.",
+      code: "scheme_changed",
+    )
+  }
+}
+
+// Fails unless there's a count for each pile, and their total is one that a box could hold.
+fn checked_total(counts: [CardCount], scheme: Scheme) -> CardCount {
+  if counts.size != scheme.piles.size {
+    fail error.bad_request(
+      "Give a count for each of the {scheme.piles.size} piles.",
+      code: "wrong_piles",
+    )
+  }
+
+  error.check_field(
+    "counts",
+    CardCount.of(counts.sum(count => Int(count))),
+    "must add up to 100,000 or less",
+  )
+}
+
+// Refuses a total that's so far from the box's count that it may be a typing slip.
+fn check_not_far(counted: CardCount, box: CardBox) {
+  gap = (counted - box.cards).abs()
+  if gap > 20 and gap * 10 > box.cards {
+    fail error.conflict(
+      "The piles add up to {counted} cards, but the box has {box.cards}. Check them, or confirm the report.",
+      code: "far_from_count",
+    )
+  }
 }
 
 // Whether a total is within 20 cards of a box's count, or within a tenth of it.
