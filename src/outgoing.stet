@@ -111,12 +111,11 @@ pub fn reweigh(edit state: State, destination: Str, weights: Weights) {
   }
 }
 
-// `expected` is the count that the manager means to correct, since a pile may have joined
-// meanwhile.
+// The manager may give the count that they mean to correct, since a pile may have joined meanwhile.
 pub fn recount(
   edit state: State,
   number: BundleNumber,
-  expected: CardCount?,
+  count_to_correct: CardCount?,
   counted: CardCount,
   note: Note,
   by: Stamp,
@@ -124,13 +123,13 @@ pub fn recount(
   claim succeeds
     == ((old state).bundles.row(number) is some(was)
       and was.shipment is none
-      and (expected is none or expected == was.cards))
+      and (count_to_correct is none or count_to_correct == was.cards))
   claim if fails { identical(state, old state) }
   claim if succeeds { state.bundles.row(number)?.cards == counted }
 
   bundle = find(state, number)
   if bundle.status() is :mailed { fail already_mailed() }
-  if expected is some(count) and count != bundle.cards {
+  if count_to_correct is some(count) and count != bundle.cards {
     stale = error.conflict("isn't the bundle's present count", code: "count_changed")
     fail error.with_field(stale, "expected")
   }

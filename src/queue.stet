@@ -63,7 +63,7 @@ pub fn claim_box(edit state: State, number: BoxNumber, table_size: TableSize, by
     fail error.conflict("Report or release one of your boxes first.", code: "too_many_claims")
   }
 
-  state.schemes.insert(number, Scheme(state.directory(), expected_cards(state, box), table_size))
+  state.schemes.insert(number, Scheme(state.directory(), box_volumes(state, box), table_size))
   state.boxes.put(number, CardBox { ..box, status: :claimed, changed: by })
 }
 
@@ -97,17 +97,15 @@ spec fn volume_in(state: State, box: CardBox, code: Text) -> Volume? {
   row.expected_cards
 }
 
-fn expected_cards(state: State, box: CardBox) -> Map<Text, Volume> {
+fn box_volumes(state: State, box: CardBox) -> Map<Text, Volume> {
   claim every code: Text { result.get(code) == volume_in(state, box, code) }
 
-  var expected = Map<Text, Volume>()
+  var volumes = Map<Text, Volume>()
   for (code, destination) in state.destinations.all().to_list() {
-    if destination.is_in_use() and box.may_have(code) {
-      expected[code] = destination.expected_cards
-    }
+    if destination.is_in_use() and box.may_have(code) { volumes[code] = destination.expected_cards }
   }
 
-  expected
+  volumes
 }
 
 pub fn scheme_of(state: State, number: BoxNumber) -> Scheme {

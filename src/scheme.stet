@@ -31,10 +31,10 @@ pub type Scheme { pub readonly entries: List<Entry>, pub readonly piles: List<Pi
 pub Scheme is store.Row
 pub Scheme is Equal
 
-// `expected` has the volume of each destination that may be in the box.
+// `volumes` has the volume of each destination that may be in the box.
 pub fn Scheme.new(
   take entries: List<Entry>,
-  expected: Map<Text, Volume>,
+  volumes: Map<Text, Volume>,
   table_size: TableSize,
 ) -> Scheme {
   claim result.entries == old entries
@@ -42,22 +42,22 @@ pub fn Scheme.new(
 
   // Each of those destinations is in one pile, and no other destination is in any.
   claim every code: Text {
-    expected.has(code) == result.piles.any(pile => pile.has(code))
+    volumes.has(code) == result.piles.any(pile => pile.has(code))
   }
 
   claim result.has_no_repeats()
 
   // If a destination has a pile of its own, so does every busier one.
-  claim every quiet, quiet_volume in expected {
-    every busy, busy_volume in expected {
+  claim every quiet, quiet_volume in volumes {
+    every busy, busy_volume in volumes {
       if busy_volume > quiet_volume and result.piles.has(:finished(quiet)) {
         result.piles.has(:finished(busy))
       }
     }
   }
 
-  ranked = busiest_first(expected)
-  plan = planner.plan(ranked.map(code => Int(expected[code])), table_size)
+  ranked = busiest_first(volumes)
+  plan = planner.plan(ranked.map(code => Int(volumes[code])), table_size)
   piles = List.filled_by(plan.pile_count, at => lay_pile(plan, ranked, at))
   prove every at, code in ranked { piles[plan.places[at]].has(code) }
   prove every at in 0..plan.finished { piles[at] == :finished(ranked[at]) }
@@ -74,15 +74,15 @@ pub spec fn Scheme.has_no_repeats(self) -> Bool {
 }
 
 // Ties stay in the order that they were given.
-fn busiest_first(expected: Map<Text, Volume>) -> List<Text> {
-  claim every code: Text { result.has(code) == expected.has(code) }
+fn busiest_first(volumes: Map<Text, Volume>) -> List<Text> {
+  claim every code: Text { result.has(code) == volumes.has(code) }
   claim every i in 0..result.size {
     every j in 0..i {
-      result[j] != result[i] and expected[result[j]] >= expected[result[i]]
+      result[j] != result[i] and volumes[result[j]] >= volumes[result[i]]
     }
   }
 
-  expected.keys().sorted_by(code => -expected[code])
+  volumes.keys().sorted_by(code => -volumes[code])
 }
 
 fn lay_pile(plan: Plan, ranked: [Text], pile: Size) -> Pile {

@@ -40,12 +40,12 @@ fn cost(volume: Int) -> Int {
 }
 
 // Sorts a box to the end, with a new scheme for each mixed pile.
-fn cost_by_schemes(expected: Map<Text, Volume>, table_size: TableSize) -> Int {
-  var total = expected.values().sum(volume => cost(volume))
-  for pile in Scheme([], expected, table_size).piles {
+fn cost_by_schemes(volumes: Map<Text, Volume>, table_size: TableSize) -> Int {
+  var total = volumes.values().sum(volume => cost(volume))
+  for pile in Scheme([], volumes, table_size).piles {
     if pile is :mixed(codes) and not codes.is_empty() {
-      expect codes.size < expected.size
-      total += cost_by_schemes(Map.of(codes, code => (code, expected[code])), table_size)
+      expect codes.size < volumes.size
+      total += cost_by_schemes(Map.of(codes, code => (code, volumes[code])), table_size)
     }
   }
 
