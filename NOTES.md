@@ -36,7 +36,7 @@
 - A scheme has the least handling of the destinations whose volume is above 0. Among those that tie
   on that, it has the least handling of the ones at 0, counted as equal. Equal volumes go by code.
 - A table holds 2 to 1,000 piles. A scheme assumes that later volunteers' tables are the same size.
-- If no destination stands out, a first pass may have only shared piles, since that's less work.
+- If no destination stands out, a first pass may have only mixed piles, since that's less work.
 - Every table, however small, keeps its last pile for unknown call signs and cards that were put in
   the wrong box. It's never mailed, so a destination that's alone on it is sorted once more. If it
   has no destinations of its own, it becomes a held box, which waits for a manager.

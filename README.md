@@ -4,7 +4,7 @@ An HTTP service that plans how a radio club's volunteers sort sacks of contact c
 
 A manager enters the destinations and the sacks. A volunteer claims a box, says how many piles their
 table holds, and gets the scheme that needs the least handling: busy destinations get piles of their
-own, and quiet ones share. The volunteer then reports each pile's count. Shared piles become new
+own, and quiet ones share. The volunteer then reports each pile's count. Mixed piles become new
 boxes in the queue, and the others join bundles, which close at mailing weight. The manager mails
 the bundles that are due in shipments, which stay on record.
 
@@ -218,7 +218,7 @@ documented. They don't show that a request never panics, which would save nothin
 What's said of a request is proved of the code that its route calls. Who may call each route, and
 that a route adds no refusal of its own, are only tested.
 
-A *finished* pile has one destination, and joins its bundles. A *shared* pile is sorted again.
+A *finished* pile has one destination, and joins its bundles. A *mixed* pile is sorted again.
 
 Proved of a claim and its scheme:
 - (1) A lookup finds a prefix or an exception whenever one covers the call sign. An exception wins,
@@ -241,7 +241,7 @@ Proved of a report:
   has a count for each pile, with 100,000 cards or fewer in all, and either is confirmed or is
   within 20 cards or a tenth of the box's count. One that's refused changes nothing.
 - (15) Unless it's confirmed, it records no more cards than that as extra or missing.
-- (2) A finished pile joins bundles of its own destination. A shared one becomes a new box that
+- (2) A finished pile joins bundles of its own destination. A mixed one becomes a new box that
   lists that pile's destinations, and is held for a manager if there are none.
 - (5) The saved report accounts for each pile's whole count, and each bundle and new box gains just
   what the report says. If the total isn't the box's count, a difference is recorded with both.

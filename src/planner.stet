@@ -30,15 +30,18 @@ pub fn plan(volumes: [Int], table_size: TableSize) -> Plan {
   costs = Costs(volumes, table_size)
   finished = costs.best_pass(0, 1).finished
   pile_count = min(volumes.size + 1, table_size)
-  shared_piles = costs.trace_back(finished, pile_count)
-  Plan { pile_count, finished, places: List.filled_by(finished, at => at) + shared_piles }
+  mixed_places = costs.play_later_passes(finished, pile_count)
+  Plan { pile_count, finished, places: List.filled_by(finished, at => at) + mixed_places }
 }
 
 // What is picked up: the expected cards, and one for each idle destination, whose volume is 0. The
 // idle ones only break ties, but they have to count, or it would cost nothing to put them off
 // forever.
 data Handling { cards: Int = 0, idle: Int = 0 }
+
+// It's compared field by field, so `cards` has to come first for `idle` only to break ties.
 Handling is Ordered
+expect Handling { cards: 1, idle: 500 } < Handling { cards: 2, idle: 0 }
 
 fn Handling.of(volumes: [Int]) -> Handling {
   Handling { cards: volumes.sum(), idle: volumes.count(volume => volume == 0) }
@@ -48,42 +51,46 @@ fn Handling.plus(self, other: Handling) -> Handling {
   Handling { cards: @cards + other.cards, idle: @idle + other.idle }
 }
 
-// `handling` is that of this pass and all later ones.
-data Pass { finished: Size, handling: Handling }
+// `total` is the handling in this pass and all later ones.
+data Pass { finished: Size, total: Handling }
 
+// Both tables go by `done`, the number of destinations that earlier passes have finished.
 type Costs {
   table_size: TableSize,
-  cards_left: List<Handling>,  // by how many destinations are done
+  destination_count: Size,
+  one_pass: List<Handling>,  // of picking up the other destinations' cards once
 
-  // By that, and then by the number of boxes, if one pass isn't enough.
-  handling: List<List<Handling>>,
+  // The best pass's total, by the number of boxes too. It's only read if one pass isn't enough.
+  best_totals: List<List<Handling>>,
 }
 
 fn Costs.new(volumes: [Int], table_size: TableSize) -> Costs {
-  claim result.table_size == table_size and result.cards_left.size == volumes.size + 1
+  claim result.table_size == table_size and result.destination_count == volumes.size
 
+  count = volumes.size
   var costs = Costs {
     table_size,
-    cards_left: List.filled_by(volumes.size + 1, done => Handling.of(volumes[done..])),
-    handling: List.filled_by(volumes.size, done => List.filled(volumes.size - done, Handling {})),
+    destination_count: count,
+    one_pass: List.filled_by(count + 1, done => Handling.of(volumes[done..])),
+    best_totals: List.filled_by(count, done => List.filled(count - done, Handling {})),
   }
 
-  for done in reverse 0..volumes.size {
-    for boxes in reverse 1..volumes.size - done {
-      costs.handling[done][boxes] = costs.best_pass(done, boxes).handling
+  for done in reverse 0..count {
+    for boxes in reverse 1..count - done {
+      costs.best_totals[done][boxes] = costs.best_pass(done, boxes).total
     }
   }
 
   costs
 }
 
-fn Costs.destinations_left(self, done: Int) -> Int { @cards_left.size - 1 - done }
+fn Costs.destinations_left(self, done: Int) -> Int { @destination_count - done }
 
 // The most destinations that one pass over these boxes can finish.
 fn Costs.room(self, boxes: Int) -> Int { boxes * (@table_size - 1) }
 
-fn Costs.least_handling(self, done: Int, boxes: Int) -> Handling {
-  if @destinations_left(done) <= @room(boxes) { @cards_left[done] } else { @handling[done][boxes] }
+fn Costs.least_total(self, done: Int, boxes: Int) -> Handling {
+  if @destinations_left(done) <= @room(boxes) { @one_pass[done] } else { @best_totals[done][boxes] }
 }
 
 // Of passes that are equally good, returns the one that finishes the most.
@@ -91,21 +98,21 @@ fn Costs.best_pass(self, done: Size, boxes: Size) -> Pass {
   claim result.finished <= @room(boxes) and result.finished <= @destinations_left(done)
 
   (left, room) = (@destinations_left(done), @room(boxes))
-  if left <= room { return Pass { finished: left, handling: @cards_left[done] } }
+  if left <= room { return Pass { finished: left, total: @one_pass[done] } }
 
   var best = 0, least = Handling { cards: Int.max_value() }
   for finished in 0..=room {
     mixed = boxes * @table_size - finished
-    later = @least_handling(done + finished, mixed)
+    later = @least_total(done + finished, mixed)
     if later <= least { (best, least) = (finished, later) }
   }
 
-  Pass { finished: best, handling: @cards_left[done].plus(least) }
+  Pass { finished: best, total: @one_pass[done].plus(least) }
 }
 
 // Plays out the passes after the first. For each destination that finishes in those, returns the
 // first pass's pile that it comes from.
-fn Costs.trace_back(self, finished: Size, pile_count: Size) -> List<Size> {
+fn Costs.play_later_passes(self, finished: Size, pile_count: Size) -> List<Size> {
   require @destinations_left(finished) >= 0
   claim result.size == @destinations_left(finished)
   claim every pile in result { finished <= pile < pile_count }

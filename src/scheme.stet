@@ -97,12 +97,12 @@ fn lay_pile(plan: Plan, ranked: [Text], pile: Size) -> Pile {
 
   if pile < plan.finished { return :finished(ranked[pile]) }
 
-  var sharing = List<Text>()
+  var codes = List<Text>()
   for at, code in ranked {
-    if plan.places[at] == pile { sharing.push(code) }
+    if plan.places[at] == pile { codes.push(code) }
   }
 
-  :mixed(sharing)
+  :mixed(codes)
 }
 
 // Returns the position of the pile that a call sign belongs to.
