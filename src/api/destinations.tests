@@ -34,7 +34,7 @@ test "a bad field is refused by name" {
   with_server(() => {
     maja = log_in("maja")
     bad_code = maja.put("/destinations/darc", germany)
-    expect bad_code.status() == 400 and bad_code.text_at("field") == "code"
+    expect club.refusal(bad_code) == "400 bad_request" and bad_code.text_at("field") == "code"
     expect bad_code.text_at("message") == "code: must be 1 to 32 capital letters, digits or hyphens"
     for (good, bad, field) in [
       ("dl", "d l", "prefixes[0]"),
