@@ -1,98 +1,134 @@
 # Sorting the Contact Cards
 
-An HTTP service that plans how a radio club's volunteers sort sacks of contact cards into bundles.
+Radio amateurs confirm their contacts with postcards. A club gets these in bulk, sorts them by the
+call sign on each, and mails them on. This HTTP service shares that work among volunteers who have
+room for only a few heaps of cards at a time. It tells each of them how to sort so that cards are
+picked up as seldom as possible, and it keeps account of every card until it's mailed.
 
-A manager enters the destinations and the sacks. A volunteer claims a box, says how many piles their
-table holds, and gets the scheme that needs the least handling: busy destinations get piles of their
-own, and quiet ones share. The volunteer then reports each pile's count. Mixed piles become new
-boxes in the queue, and the others join bundles, which close at mailing weight. The manager mails
-the bundles that are due in shipments, which stay on record.
+## How the sorting works
+
+The club's members are *managers*, who enter the work and mail the results, and *volunteers*, who
+sort. A manager can sort too.
+
+- A *destination* is a place that cards are mailed to, such as Germany's card bureau. A manager
+  gives it the *prefixes* that its call signs start with, any *exceptions*, which are whole call
+  signs that go there whatever their prefix, and its *volume*, which is how many cards to expect.
+- A *box* is one sorting job: some cards that wait in the queue until a volunteer *claims* them.
+- A *sack* is a box of cards as they arrived at the club. A manager enters it with its count.
+- A *pile* is one heap on the volunteer's table. A *finished* pile has one destination's cards. A
+  *mixed* pile has to be sorted again, so it becomes a new box.
+- A *scheme* says which call signs go on which pile. The service plans one at each claim, for the
+  number of piles that the table holds. Busy destinations get finished piles first.
+- A *bundle* collects one destination's finished piles. It's open until it reaches the destination's
+  *mailing weight*, and is then closed. A pile joins the oldest open bundle, and what doesn't fit
+  goes on to the next.
+- A *shipment* is the record of bundles that were mailed together.
+
+When the volunteer has sorted a box, they *report* each pile's count, and are told where to put it.
+If the total isn't the box's count, the *difference* is recorded.
+
+A scheme's last pile is always mixed, since it also takes unknown call signs and cards that were in
+the wrong box. If it has no destinations of its own, its box is *held* until a manager has it sorted
+again or writes it off.
 
 ## Running it
+
+Build the server with the Stet toolchain, and start it from the project's folder.
 
     stet build
     MANAGER_NAME=maja MANAGER_PASSWORD='a long password' tmp/main
 
-That adds the manager the first time. The server listens on `HOST` and `PORT` (127.0.0.1:8080), and
-keeps its data in the folder `DATA` (data). With curl and Python, in another shell:
+The first start adds maja as the manager. The server listens on `HOST` and `PORT`, which by default
+are 127.0.0.1 and 8080, and keeps its data in the folder `DATA`, which by default is `data`.
 
-    token=$(curl -s 127.0.0.1:8080/login --json '{"name":"maja","password":"a long password"}' |
-      python3 -c 'import json, sys; print(json.load(sys.stdin)["token"])')
-    api() { curl -s -w '\n' -H "Authorization: Bearer $token" -X "$1" "127.0.0.1:8080$2" --json "$3"; }
+## Sorting a sack
 
-    api PUT /destinations/DARC '{"name":"Germany","prefixes":["DK","DL"],"expected_cards":900}'
-    api PUT /destinations/ARI '{"name":"Italy","prefixes":["I"],"expected_cards":300}'
-    api PUT /destinations/REF '{"name":"France","prefixes":["F"],"exceptions":["DL0FR"],"expected_cards":50}'
-    api POST /boxes '{"label":"March sack","cards":1000}'
-    api POST /boxes/1/claim '{"piles":3}'               # scheme 1: DARC, ARI, and all others
-    api GET '/boxes/1/lookup?call=DL0FR'                # pile 3
-    api POST /boxes/1/report '{"counts":[700,240,58]}'  # bundle 1 closes, and pile 3 becomes box 2
-    api GET /balance                                    # 2 cards are recorded as missing
+This example needs a server with no data yet, Python 3, and curl 7.82 or later. Run it in a second
+shell. The next two sections go on from where it ends.
 
-## If a report is refused
+1. Define two helpers. `log_in` prints a member's token, and `api` sends a request with one.
 
-A refused report changes nothing, so it can be sent again.
+       url=http://127.0.0.1:8080
+       log_in() {
+         curl -s "$url/login" --json "$1" | python3 -c 'import json, sys; print(json.load(sys.stdin)["token"])'
+       }
+       api() { curl -s -w '\n' -H "Authorization: Bearer $1" -X "$2" "$url$3" --json "$4"; }
 
-**409 `scheme_changed`.** Each claim on a box gets a new scheme, numbered from 1, and its piles may
-differ from the last one's. A report gives the `scheme` that the cards were sorted by, and leaving
-it out means 1. If that isn't the box's present scheme, read `GET /boxes/:number/scheme`, check
-your piles against it, and send the counts in its order, with its number.
+2. Maja enters four destinations, a volunteer called Ana, and a sack, which becomes box 1.
 
-**409 `far_from_count`.** The piles' total differs from the box's count by more than 20 cards, and
-also by more than a tenth of that count. Look for a typing slip. If the counts are right, send them
-again with `"confirm": true`, and the difference is recorded for good.
+       maja=$(log_in '{"name":"maja","password":"a long password"}')
+       api $maja PUT /destinations/DARC '{"name":"Germany","prefixes":["DK","DL"],"expected_cards":900}'
+       api $maja PUT /destinations/ARI '{"name":"Italy","prefixes":["I"],"expected_cards":300}'
+       api $maja PUT /destinations/REF '{"name":"France","prefixes":["F"],"exceptions":["DL0FR"],"expected_cards":50}'
+       api $maja PUT /destinations/HRS '{"name":"Croatia","prefixes":["9A"],"expected_cards":40}'
+       api $maja POST /members '{"name":"ana","password":"another long password"}'
+       api $maja POST /boxes '{"label":"March sack","cards":1000}'
 
-Back up the data folder before you upgrade, since a build from before scheme numbers refuses it once
-a claim has been released.
+3. Ana's table holds three piles. She claims the box, and the reply is her scheme, with the prefixes
+   and exceptions to write on each pile. She can also look up any card that she's unsure of.
+
+       ana=$(log_in '{"name":"ana","password":"another long password"}')
+       api $ana GET /boxes                          # box 1 is waiting
+       api $ana POST /boxes/1/claim '{"piles":3}'   # DARC, ARI, and a mixed pile for all others
+       api $ana GET '/boxes/1/lookup?call=DL0FR'    # pile 3
+
+4. She sorts the cards, and reports the counts. The reply says where they go. DARC's cards close
+   bundle 1 with 667, which weigh 2,001 g, and start bundle 2 with 33. ARI's start bundle 3. The
+   mixed pile becomes box 2.
+
+       api $ana POST /boxes/1/report '{"counts":[700,240,58]}'
+
+5. She sorts box 2 in the same way. REF's cards start bundle 4, and HRS's start bundle 5.
+
+       api $ana POST /boxes/2/claim '{"piles":3}'   # REF, HRS, and a pile for any others
+       api $ana POST /boxes/2/report '{"counts":[33,25,0]}'
+
+6. The queue is now empty. Her first counts were 2 short of the sack's 1,000, and that's on record.
+
+       api $ana GET /boxes      # none is waiting
+       api $ana GET /balance    # 667 cards in closed bundles, 331 in open ones, and 2 missing
 
 ## A mailing day
 
-Going on from there, DARC has bundle 1 closed with 667 cards and bundle 2 open with 33, and ARI has
-bundle 3 open with 240.
+1. Maja sees what's due, which is the closed bundles, and the open ones that have cards and were
+   started 90 days ago or more. She can give `days` for another wait.
 
-1. See what's due: closed bundles, and open ones that have cards and were started 90 days ago or
-   more. Give `days` for another wait.
+       api $maja GET /due            # DARC, with bundle 1
+       api $maja GET '/due?days=0'   # all five bundles
 
-       api GET /due            # DARC, with bundle 1
-       api GET '/due?days=0'   # also its bundle 2, and ARI's bundle 3
+2. She packs one destination's bundles, whether they're due or not. Bundle 2 turns out to have 32
+   cards, so she enters a recount before she mails it.
 
-2. Pack one destination's bundles, due or not. If a count is off, recount before you mail.
+       api $maja POST /bundles/2/recount '{"cards":32,"expected":33}'
 
-       api POST /bundles/2/recount '{"cards":32,"expected":33}'
+3. She enters the shipment, with the counts that she packed, before she seals it. If a pile has
+   joined a bundle meanwhile, nothing is saved, and the answer is 409 `count_changed` with a field
+   such as `bundles[1]`. She would then add those cards, or leave that bundle out, and try again. A
+   shipment has no limit on its weight, so she checks its `grams` against the post's.
 
-3. Enter the shipment, with the counts that you packed, before you seal it. If a pile has joined a
-   bundle meanwhile, nothing is saved, and the answer is 409 `count_changed` with a field such as
-   `bundles[1]`. Add those cards, or leave that bundle out, and try again. A shipment has no limit
-   on weight, so check its `grams` against the post's.
-
-       api POST /shipments '{"destination":"DARC","note":"RR123456785SI",
+       api $maja POST /shipments '{"destination":"DARC","note":"RR123456785SI",
          "bundles":[{"number":1,"cards":667},{"number":2,"cards":32}]}'  # shipment 1, of 2,097 g
 
-4. Check the record. DARC's next pile will start a new bundle.
+4. She checks the record. DARC's next pile would start a new bundle.
 
-       api GET /shipments
-       api GET /balance        # 699 cards are mailed
+       api $maja GET /shipments
+       api $maja GET /balance        # 699 cards are mailed
 
-5. If the parcel comes back, or was entered by mistake, return it. Its bundles can then be recounted
-   or mailed anew, and the shipment keeps its figures.
+5. If the parcel comes back, or was entered by mistake, she returns the whole shipment. Its bundles
+   can then be recounted or mailed anew, and the shipment keeps its figures.
 
-       api POST /shipments/1/return   # bundle 1 is closed again, and bundle 2 is open
-
-Bundles from before there were shipments have no `started`, and count as old enough. Any that you
-had already mailed then are still closed, and are due until you enter a shipment for them. Back up
-the data folder before you upgrade, since the older build refuses it once it has a new bundle or a
-shipment. If an open bundle in an old data folder has outdated weights, save its destination again.
+       api $maja POST /shipments/1/return   # bundle 1 is closed again, and bundle 2 is open
 
 ## Putting a mistaken entry right
 
 If a sack was entered twice, or with the wrong count, a manager withdraws it, and enters it again if
-need be. Going on from above:
+need be. A withdrawn sack keeps its number, label and count, but its cards count as never received.
 
-    api POST /boxes '{"label":"May sack","cards":5000}'  # box 3, which should have 500
-    api POST /boxes/3/withdraw
-    api POST /boxes '{"label":"May sack","cards":500}'   # box 4, so write that number on the sack
-    api GET '/boxes?status=withdrawn'                    # box 3, with who withdrew it and when
-    api GET /balance                                     # 1,500 received: the March sack and box 4
+    api $maja POST /boxes '{"label":"May sack","cards":5000}'  # box 3, which should have 500
+    api $maja POST /boxes/3/withdraw
+    api $maja POST /boxes '{"label":"May sack","cards":500}'   # box 4, so write that on the sack
+    api $maja GET '/boxes?status=withdrawn'                    # box 3, with who withdrew it and when
+    api $maja GET /balance                                     # 1,500 received: boxes 1 and 4
 
 A withdrawal is final. If you withdraw the wrong sack, enter it again.
 
@@ -102,18 +138,34 @@ on record, even if every pile was 0. A box made from a pile can't be withdrawn e
 count there is recorded as a difference when it's sorted. If it's far out, that report has to be
 confirmed.
 
-Back up the data folder before you upgrade, since a build from before withdrawals refuses it once a
-sack has been withdrawn.
+## If a report is refused
 
-## Call signs and weights
+A refused report changes nothing, so it can be sent again.
 
-A call sign is matched as it's given, from the left, and the service doesn't pick the home call sign
-out of a longer one. For `DL/S51AB` or `S51AB/P`, a volunteer sorts by the home call sign, `S51AB`,
-and looks that one up.
+**409 `scheme_changed`** means that the counts may be for other piles. Each claim on a box gets the
+next scheme number, from 1, even if its piles are the same as before or it's another member's. A
+report gives the `scheme` that the cards were sorted by, and leaving it out means 1. If that isn't
+the box's present scheme, read `GET /boxes/:number/scheme`, check your piles against it, and send
+the counts in its order, with its number.
+
+**409 `far_from_count`** means that the piles' total differs from the box's count by more than 20
+cards, and also by more than a tenth of that count. Look for a typing slip. If the counts are right,
+send them again with `"confirm": true`, and the difference is recorded for good.
+
+## Destinations, call signs and weights
+
+A scheme is fixed when its box is claimed, so a manager's edits apply only to later claims. To move
+a prefix or an exception, take it from its old destination first. A destination is never deleted. To
+*retire* it, save it with `"prefixes": []` and `"exceptions": []`, and it gets no pile in new schemes.
+
+A call sign is matched as it's given, from the left. So `DL/S51AB` follows the prefix `DL`, and an
+exception for `S51AB` doesn't cover `S51AB/P`. For such a card, a volunteer picks out the home call
+sign, `S51AB`, and sorts by that.
 
 Mailing weight is a target, not a limit. A bundle closes with the card that reaches it, so it's
-usually a little over, and its weight is worked out from its count. If your club has a postal limit,
-set `mailing_grams` safely under it, with room for heavier cards and the packing.
+usually a little over. Nothing is weighed, and a bundle's weight is its count times the weight of a
+card. If your club has a postal limit, set `mailing_grams` safely under it, with room for heavier
+cards and the packing.
 
 ## Handing over to a new manager
 
@@ -121,15 +173,12 @@ A manager can remove any manager who was added before them, but not themselves o
 when one leaves, or their password is stolen:
 
 1. Restart the server with a new `MANAGER_NAME` and `MANAGER_PASSWORD`. The name must be one that no
-   member has, and that has never been given as `MANAGER_NAME`. Otherwise nobody is added, and
-   the log has a warning, unless the name is a present manager's.
+   member has, and that has never been given as `MANAGER_NAME`. Otherwise the server starts but adds
+   nobody, and logs a warning, unless the name is a present manager's, in any capitals.
 2. Log in as the new manager, and find the old one's `id` in `GET /members`.
 3. Call `DELETE /members/:id`. Their sessions end, their claimed boxes return to the queue, and the
    records keep their name. Starting the server with that name doesn't bring them back.
 4. After a theft, also remove any volunteer whom the club doesn't know, since a manager can add them.
-
-Managers in a data folder from before they could be removed count as added together. They can't
-remove each other, and any later one can remove them.
 
 ## Backing up
 
@@ -172,6 +221,21 @@ members that their passwords are as they were then. The numbers that boxes, sche
 shipments got since will be given out again. So relabel those, and have volunteers check their piles
 against `GET /boxes/:number/scheme` before they report.
 
+## Upgrading, and older data folders
+
+Back up the data folder before you upgrade. A new build opens an older folder as it is, but an older
+build refuses a folder once it has something that the build doesn't know, such as a shipment, a new
+bundle, a withdrawn sack or a released claim.
+
+- In a folder from before there were shipments, bundles have no `started`, and count as old enough
+  to be due. Any that you had already mailed are still closed, and are due until you enter a
+  shipment for them.
+- In a folder from before schemes had numbers, a box's present scheme, or else its next, is number 1.
+- Managers from before they could be removed count as added together. They can't remove each other,
+  and any later one can remove them.
+- An open bundle in an old folder may have outdated weights. Save its destination again to put that
+  right.
+
 ## Routes
 
 | Route | Who | What it does |
@@ -196,9 +260,9 @@ against `GET /boxes/:number/scheme` before they report.
 | `GET /boxes/:number/report` | member | That reply again |
 | `POST /boxes/:number/requeue`, `…/write-off` | manager | Has a held box of unexpected cards sorted again, or gives up on it |
 | `GET /bundles?status=&destination=`, `GET /bundles/:number` | member | Newest first: `open` (the default), `closed` or `mailed`. Each shows when it was `started`, and a mailed one its `shipment` |
-| `POST /bundles/:number/recount` | manager | `{cards}`, and optionally a `note`, corrects the count. Also give `expected`, the count that you're correcting (0 to 100,000), in case a pile joins meanwhile: if the bundle has any other, nothing is saved, and the answer is 409 `count_changed`. A mailed bundle gets 409 `already_mailed` |
+| `POST /bundles/:number/recount` | manager | `{cards}`, and optionally a `note`, corrects the count. Also give `expected`, the count that you're correcting (0 to 100,000), in case a pile joins meanwhile: if the bundle has any other, nothing is saved, and the answer is 409 `count_changed`. Null is refused. A mailed bundle gets 409 `already_mailed`, whatever count is `expected` |
 | `GET /due?days=` | member | By code, each destination that has due bundles: `{destination, bundles, cards, grams}`, for the 200 with the lowest numbers. `days` is 0 to 3,650, or by default 90 |
-| `POST /shipments` | manager | `{destination, bundles}`, and optionally a `note`, mails 1 to 200 different bundles, each given as `{number, cards}`. The first at fault refuses them all, with 404, or 409 `already_mailed`, `wrong_destination` or `count_changed` |
+| `POST /shipments` | manager | `{destination, bundles}`, and optionally a `note`, mails 1 to 200 different bundles, each given as `{number, cards}`. The first at fault, in the order given, refuses them all, with 404, or 409 `already_mailed`, `wrong_destination` or `count_changed` |
 | `POST /shipments/:number/return` | manager | Makes its bundles the club's again. A second return gets 409 `already_returned` |
 | `GET /shipments?status=&destination=`, `GET /shipments/:number` | member | Newest first: `mailed` (the default) or `returned` |
 | `GET /differences` | member | Each count that didn't match, newest first |
@@ -330,7 +394,7 @@ Only tested:
   of requests.
 - That a data folder from before there were shipments, withdrawals or scheme numbers opens as it
   was.
-- That the commands for backing up and restoring work as they're written.
+- That the example, and the commands for backing up and restoring, work as they're written.
 - That only a held box is written off or requeued.
 - That a new destination gets the defaults, and that null is refused.
 - That the routes use what was sent, such as a new sack's count, a recount's two numbers, the `days`
