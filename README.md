@@ -156,7 +156,8 @@ send them again with `"confirm": true`, and the difference is recorded for good.
 
 A scheme is fixed when its box is claimed, so a manager's edits apply only to later claims. To move
 a prefix or an exception, take it from its old destination first. A destination is never deleted. To
-*retire* it, save it with `"prefixes": []` and `"exceptions": []`, and it gets no pile in new schemes.
+*retire* it, save it with `"prefixes": []` and `"exceptions": []`, and it gets no pile in new
+schemes.
 
 A call sign is matched as it's given, from the left. So `DL/S51AB` follows the prefix `DL`, and an
 exception for `S51AB` doesn't cover `S51AB/P`. For such a card, a volunteer picks out the home call
@@ -230,7 +231,8 @@ bundle, a withdrawn sack or a released claim.
 - In a folder from before there were shipments, bundles have no `started`, and count as old enough
   to be due. Any that you had already mailed are still closed, and are due until you enter a
   shipment for them.
-- In a folder from before schemes had numbers, a box's present scheme, or else its next, is number 1.
+- In a folder from before schemes had numbers, a box's present scheme, or else its next, is
+  number 1.
 - Managers from before they could be removed count as added together. They can't remove each other,
   and any later one can remove them.
 - An open bundle in an old folder may have outdated weights. Save its destination again to put that
@@ -269,20 +271,26 @@ bundle, a withdrawn sack or a released claim.
 | `GET /balance` | member | `received + extra - missing`, and where those cards are, including `mailed` |
 
 A list is `{items, next}`. Pass `next` as `?from=` for the next page, and `?limit=` for up to 200
-items. A failure is `{error, message}`, with the `field` if one is at fault. To retry a write safely,
-send the same `Idempotency-Key` header, which lasts a day. A retry gets the first reply, except that
-one of `POST /members`, or of a report whose reply was over about 1 MB, gets 409 `already_done`.
-NOTES.md has the finer rules and the limits.
+items. A failure is `{error, message}`, with the `field` if one is at fault. To retry a write
+safely, send the same `Idempotency-Key` header, which lasts a day. A retry gets the first reply,
+except that one of `POST /members`, or of a report whose reply was over about 1 MB, gets 409
+`already_done`. NOTES.md has the finer rules and the limits.
 
 ## How sure it is
 
-The numbers are those of the rules in NOTES.md. The proofs take it that the store works as
-documented. They don't show that a request never panics, which would save nothing.
+In short, the compiler proves that every call sign has exactly one pile in a scheme, that a finished
+pile gets only its own destination's call signs, and that a scheme fits the table. Starting from an
+empty data folder, it also proves that counts balance or the difference is recorded, that a bundle
+closes at its mailing weight, and that no bundle is in two shipments that are still out. That a
+scheme needs the least handling is only tested. So are who may call each route, which refusal a
+request gets, and what happens in races, crashes and retries.
 
-What's said of a request is proved of the code that its route calls. Who may call each route, and
-that a route adds no refusal of its own, are only tested.
+The details follow, with the numbers of the rules in NOTES.md. To check it all, run
+`stet prove --thorough`, and then `stet test --thorough --scripts`.
 
-A *finished* pile has one destination, and joins its bundles. A *mixed* pile is sorted again.
+The proofs take it that the store works as documented. They don't show that a request never panics,
+which would save nothing. What's said of a request is proved of the code that its route calls. That
+a route adds no refusal of its own is only tested.
 
 Proved of a claim and its scheme:
 - (1) A lookup finds a prefix or an exception whenever one covers the call sign. An exception wins,
@@ -293,7 +301,7 @@ Proved of a claim and its scheme:
   one. So a finished pile is given only its own destination's cards.
 - (1, 2) The labels in the reply lead each call sign to that pile and to no other, for a volunteer
   who looks for an exception, then for the longest prefix, and otherwise takes the last pile.
-- (15) The scheme's number in the reply is the one that a report has to name.
+- (14) The scheme's number in the reply is the one that a report has to name.
 - (3) The scheme has no more piles than the request says that the table holds.
 - (4) If a destination has a finished pile, so does every one in the box that the manager expects
   more cards for. That any destination gets one, and that sorting comes to an end, are only tested.
@@ -301,10 +309,10 @@ Proved of a claim and its scheme:
   claims. Counting their claims, and the limit of 20, are only tested.
 
 Proved of a report:
-- (6, 15) It's accepted exactly when it comes from the box's holder, names the box's present scheme,
+- (6, 14) It's accepted exactly when it comes from the box's holder, names the box's present scheme,
   has a count for each pile, with 100,000 cards or fewer in all, and either is confirmed or is
   within 20 cards or a tenth of the box's count. One that's refused changes nothing.
-- (15) Unless it's confirmed, it records no more cards than that as extra or missing.
+- (14) Unless it's confirmed, it records no more cards than that as extra or missing.
 - (2) A finished pile joins bundles of its own destination. A mixed one becomes a new box that
   lists that pile's destinations, and is held for a manager if there are none.
 - (5) The saved report accounts for each pile's whole count, and each bundle and new box gains just
@@ -344,11 +352,12 @@ Proved of every change that any route saves:
   for all destinations.
 - (6) Nobody claims a box in another's name. Only its holder changes a claimed box, though a manager
   may put it back. A box has a scheme exactly while it's claimed, and that scheme is never replaced.
-- (15) A new box's scheme number is 1. It goes up by one when a claim is released, and at no other
+- (14) A new box's scheme number is 1. It goes up by one when a claim is released, and at no other
   time, so no two of a box's schemes have the same number.
 - (6) Only a claimed box becomes sorted, and then it has a report. A box that's sorted or written
   off never changes again.
-- (2) A bundle keeps its destination, and its `started` is always the time that it was made.
+- (2) A bundle keeps its destination. A new one's `started` is the time that it's made, and no
+  bundle's ever changes.
 - (7) Unless it's mailed, a bundle is closed exactly when it has reached its mailing weight. No pile
   adds a card after the one that closes it.
 - (5, 7) Only a recount lowers a bundle's count, or changes a closed one's. The old count and the
@@ -358,8 +367,8 @@ Proved of every change that any route saves:
 - (11) A mailed bundle is in exactly one shipment that hasn't been returned, which is for its
   destination and has its count. It doesn't change until that shipment is returned.
 - (12) A shipment is never removed, and changes only once, by being returned.
-- (13) The balance's `mailed` equals the cards in shipments that haven't been returned.
-- (14) Only a waiting sack becomes withdrawn. It keeps its label and its count, and its `changed`
+- (5) The balance's `mailed` equals the cards in shipments that haven't been returned.
+- (13) Only a waiting sack becomes withdrawn. It keeps its label and its count, and its `changed`
   has the caller's id and the time. It's never changed or removed after that, so no other box gets
   its number.
 
@@ -382,7 +391,7 @@ Only tested:
   plan is compared with trying every layout. For 80 to 200 destinations and 6 to 24 piles, it's
   compared with a second method, which also takes it that a busier destination never has to finish
   later. Both comparisons include destinations at 0, which only break ties.
-- (16) That multiplying every volume by the same number above 0 changes no pile.
+- (15) That multiplying every volume by the same number above 0 changes no pile.
 - That a pile joins the oldest open bundle, and that the report says which bundles it closed.
 - Which refusal a report gets, and the defaults for its `scheme` and `confirm`.
 - Which refusal a shipment, a return or a mailed bundle's recount gets, and which bundle it names.
@@ -403,4 +412,5 @@ Only tested:
 - How `/balance` divides its totals: extra or missing, open or closed, and written off or not.
 - When a start warns about `MANAGER_NAME`.
 - Who may remove whom, what a removal ends, and that a removed manager doesn't come back.
+- Who may call each route, sessions, the limit on a member's name, and paging.
 - Races, crashes, retries and the largest sizes.
