@@ -179,7 +179,8 @@ when one leaves, or their password is stolen:
 2. Log in as the new manager, and find the old one's `id` in `GET /members`.
 3. Call `DELETE /members/:id`. Their sessions end, their claimed boxes return to the queue, and the
    records keep their name. Starting the server with that name doesn't bring them back.
-4. After a theft, also remove any volunteer whom the club doesn't know, since a manager can add them.
+4. After a theft, also remove any volunteer whom the club doesn't know, since a manager can add
+   them.
 
 ## Backing up
 
